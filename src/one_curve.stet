@@ -1,0 +1,165 @@
+// Fits a single curve to a run of samples, by least squares and Newton steps.
+
+import vectors { vec2 }
+import ./geometry { Cubic, Point, distance, is_within, nearest_on_segment }
+import ./knots { Knot }
+import ./least_squares { NormalEquations }
+
+// These only decide how hard we try. A run that we give up on is split.
+const max_rounds = 16
+const min_progress = 0.9  // A round has to shrink the worst error to this share of what it was.
+
+// How much an error along the curve counts, beside one across it. A Newton step slides such an
+// error away for free, so giving it full weight would make the rounds converge very slowly.
+const sliding_weight = 0.01
+
+// Keeps a control point still where too few samples say where it should go.
+const damping = 1e-4
+
+// A control point at a smooth join stays ahead of its knot by this share of the run's length, or
+// the curve could set off backward.
+const min_handle = 0.02
+
+// `worst` is the index in the run of the sample that was furthest from the last curve tried.
+pub type Attempt = fits(Cubic) | misses(Size)
+
+// Looks for a curve from `start` to `end` that passes within the tolerance of the samples between.
+// `run` includes the knots' own samples.
+pub fn attempt(run: [Point], start: Knot, end: Knot, tolerance: F64) -> Attempt {
+  require run.size >= 3
+
+  traveled = knots.travel(run, tolerance)
+  length = traveled[run.size - 1]
+
+  // For each sample, this is the `t` of the point on the curve that it's matched with.
+  var times = traveled.map(so_far => if so_far < length { so_far / length } else { 1.0 })
+  times[0] = 0.0
+
+  var curve = first_guess(start, end, length / 3.0), worst = 1, last_error = F64.infinity()
+  for round in 0..max_rounds {
+    weight = if round == 0 { 1.0 } else { sliding_weight }
+    curve = improved(curve, run, times, start.direction, end.direction, weight)
+    curve = with_forward_handles(curve, start.direction, end.direction, length * min_handle)
+    for i in 1..run.size - 1 { times[i] = newton_step(curve, run[i], times[i]) }
+
+    if passes_samples(curve, run, times, tolerance)
+        and stays_on_path(curve, run, times, tolerance) {
+      return :fits(curve)
+    }
+
+    (furthest, error) = worst_sample(curve, run, times)
+    worst = furthest
+    if not (error < last_error * min_progress) { break }
+    last_error = error
+  }
+
+  :misses(worst)
+}
+
+// Returns a curve that follows the knots' directions, with its control points `handle` away.
+pub fn first_guess(start: Knot, end: Knot, handle: F64) -> Cubic {
+  chord = (end.point - start.point).normalize_or_zero()
+  Cubic {
+    start: start.point,
+    control1: start.point + (start.direction else chord) * handle,
+    control2: end.point - (end.direction else chord) * handle,
+    end: end.point,
+  }
+}
+
+// Moves the control points to where they best match each sample with the curve's point at its time.
+fn improved(
+  curve: Cubic,
+  run: [Point],
+  times: [F64],
+  leaving: Point?,
+  arriving: Point?,
+  weight_along: F64,
+) -> Cubic {
+  (a, b) = freedom(leaving)
+  (c, d) = freedom(arriving)
+  var equations = NormalEquations.new()
+  for i in 1..run.size - 1 {
+    (t, u) = (times[i], 1.0 - times[i])
+    (pull1, pull2) = (3.0 * u * u * t, 3.0 * u * t * t)
+    miss = run[i] - curve.at(t)
+    along = curve.velocity(t).normalize() else vec2(1.0, 0.0)
+    for (axis, weight) in [(along, weight_along), (along.perpendicular(), 1.0)] {
+      row = [pull1 * a.dot(axis), pull1 * b.dot(axis), pull2 * c.dot(axis), pull2 * d.dot(axis)]
+      equations.add(row, miss.dot(axis), weight)
+    }
+  }
+
+  moves = equations.solve(damping)
+  Cubic {
+    ..curve,
+    control1: curve.control1 + a * moves[0] + b * moves[1],
+    control2: curve.control2 + c * moves[2] + d * moves[3],
+  }
+}
+
+// Returns the two ways that a control point may move. At a smooth join it only has one.
+fn freedom(direction: Point?) -> (Point, Point) {
+  if direction is some(along) { (along, vec2(0.0, 0.0)) } else { (vec2(1.0, 0.0), vec2(0.0, 1.0)) }
+}
+
+fn with_forward_handles(curve: Cubic, leaving: Point?, arriving: Point?, shortest: F64) -> Cubic {
+  var fixed = curve
+  if leaving is some(direction) and (curve.control1 - curve.start).dot(direction) < shortest {
+    fixed.control1 = curve.start + direction * shortest
+  }
+
+  if arriving is some(direction) and (curve.end - curve.control2).dot(direction) < shortest {
+    fixed.control2 = curve.end - direction * shortest
+  }
+
+  fixed
+}
+
+// Returns a `t` whose point on the curve is nearer to the sample.
+fn newton_step(curve: Cubic, sample: Point, t: F64) -> F64 {
+  (offset, velocity) = (curve.at(t) - sample, curve.velocity(t))
+  bend = velocity.length_squared() + offset.dot(curve.acceleration(t))
+
+  // Otherwise the step would head for the furthest point, and not the nearest.
+  if bend > 0.0 { (t - offset.dot(velocity) / bend).clamp(0.0, 1.0) } else { t }
+}
+
+fn worst_sample(curve: Cubic, run: [Point], times: [F64]) -> (Size, F64) {
+  var worst: Size = run.size / 2, largest = 0.0
+  for i in 1..run.size - 1 {
+    error = (curve.at(times[i]) - run[i]).length_squared()
+    if error > largest { (worst, largest) = (i, error) }
+  }
+
+  (worst, largest.sqrt())
+}
+
+fn passes_samples(curve: Cubic, run: [Point], times: [F64], tolerance: F64) -> Bool {
+  for i in 1..run.size - 1 {
+    if not (0.0 <= times[i] <= 1.0 and is_within(curve.at(times[i]), run[i], tolerance)) {
+      return false
+    }
+  }
+
+  true
+}
+
+// How far a curve may bulge between two samples, beyond the tolerance, as a share of their
+// distance. It needs some room, or a few samples of a large circle would come out as a polygon.
+pub const max_bulge = 0.25
+
+// Checks that the curve doesn't swing out between one sample and the next. A curve lies inside the
+// hull of its four points, and each section's ends are already known to be near their samples.
+fn stays_on_path(curve: Cubic, run: [Point], times: [F64], tolerance: F64) -> Bool {
+  for i in 1..run.size {
+    (from, to) = (run[i - 1], run[i])
+    room = tolerance + max_bulge * distance(from, to)
+    section = curve.section(times[i - 1], times[i])
+    for control in [section.control1, section.control2] {
+      if not is_within(control, nearest_on_segment(control, from, to), room) { return false }
+    }
+  }
+
+  true
+}

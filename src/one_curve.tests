@@ -1,0 +1,45 @@
+const wave = Cubic {
+  start: vec2(0.0, 0.0),
+  control1: vec2(20.0, 90.0),
+  control2: vec2(150.0, -60.0),
+  end: vec2(200.0, 40.0),
+}
+
+fn free_attempt(run: [Point], tolerance: F64) -> Attempt {
+  attempt(run, knots.pinned(run, 0), knots.pinned(run, run.size - 1), tolerance)
+}
+
+test "it finds the curve that the samples came from, though they're unevenly spaced" {
+  run = List.filled_by(41, i => wave.at((F64(i) / 40.0).pow(1.5)))
+  :fits(curve) = free_attempt(run, 0.01) else panic("no curve fits")
+  expect curve.start == wave.start and curve.end == wave.end
+  expect distance(curve.control1, wave.control1) < 0.5
+  expect distance(curve.control2, wave.control2) < 0.5
+}
+
+test "it keeps to the directions of smooth knots" {
+  run = List.filled_by(21, i => vec2((F64(i) / 20.0).sin(), 1.0 - (F64(i) / 20.0).cos()) * 100.0)
+  arriving = vec2(1.0.cos(), 1.0.sin())
+  start = Knot { sample: 0, point: run[0], direction: vec2(1.0, 0.0) }
+  end = Knot { sample: 20, point: run[20], direction: arriving }
+  :fits(curve) = attempt(run, start, end, 0.05) else panic("no curve fits")
+  expect curve.control1.y == 0.0 and curve.control1.x > 0.0
+  expect distance((curve.end - curve.control2).normalize_or_zero(), arriving) < 1e-12
+}
+
+test "a miss names the worst sample" {
+  run = List.filled_by(30, i => vec2(F64(i) * 10.0, if i == 11 { 5.0 } else { 0.0 }))
+  expect free_attempt(run, 1.0) == :misses(11)
+}
+
+test "a Newton step lands on the nearest point of a straight curve" {
+  line = first_guess(knots.pinned([vec2(0.0, 0.0)], 0), knots.pinned([vec2(9.0, 0.0)], 0), 3.0)
+  expect newton_step(line, vec2(6.75, 2.0), 0.1).is_near(0.75, 1e-12)
+  expect newton_step(line, vec2(20.0, 2.0), 0.1) == 1.0
+}
+
+test "a curve that passes the samples but swings out between them is rejected" {
+  run = [wave.start, wave.at(0.5), wave.end]
+  expect passes_samples(wave, run, [0.0, 0.5, 1.0], 0.1)
+  expect not stays_on_path(wave, run, [0.0, 0.5, 1.0], 0.1)
+}
