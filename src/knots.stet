@@ -1,6 +1,16 @@
 // The places where curves begin and end.
 
-import ./geometry { Point, distance }
+import vectors { vec2 }
+import ./geometry { Point, distance, is_within }
+import ./least_squares { NormalEquations }
+
+// A join's direction is read from this share of its shorter side. A long curve needs a long look,
+// since a small error in its direction carries it far from the samples.
+const window_share = 0.3
+const min_window = 3.0  // This is in tolerances.
+
+// How far a join may move off its sample to shed that sample's noise, in tolerances.
+const max_shift = 0.8
 
 // `point` is where the curves meet, and stands for the sample whose index is `sample`. At a smooth
 // join, both curves follow `direction`, which is a unit vector. Elsewhere they're free to turn.
@@ -9,6 +19,44 @@ pub data Knot { sample: Size, point: Point, direction: Point? }
 // Returns a knot that's exactly on a sample, and leaves the direction free.
 pub fn pinned(samples: [Point], sample: Size) -> Knot {
   Knot { sample, point: samples[sample], direction: none }
+}
+
+// Returns a smooth join at `sample`, for a run from `first` to `last` that's being split there.
+//
+// Runs are split at their worst sample, which tends to be their noisiest. So the join is put on a
+// parabola that's fitted to the samples around it, and not on the sample itself.
+pub fn smooth(samples: [Point], first: Size, sample: Size, last: Size, tolerance: F64) -> Knot {
+  require first < sample < last < samples.size
+
+  (run, center) = (samples[first..=last], sample - first)
+  traveled = travel(run, tolerance)
+  shorter_side = min(traveled[center], traveled[run.size - 1] - traveled[center])
+  window = max(shorter_side * window_share, min_window * tolerance)
+
+  // Going one sample past the window gives sparse samples a neighbor on each side.
+  from = traveled[..center].find_last_where(so_far => so_far < traveled[center] - window) else 0
+  to = traveled.find_where(so_far => so_far > traveled[center] + window) else run.size - 1
+
+  var xs = NormalEquations.new(), ys = NormalEquations.new()
+  for i in from..=to {
+    (u, offset) = ((traveled[i] - traveled[center]) / window, run[i] - run[center])
+    xs.add([1.0, u, u * u, 0.0], offset.x, 1.0)
+    ys.add([1.0, u, u * u, 0.0], offset.y, 1.0)
+  }
+
+  (x, y) = (xs.solve(1e-9), ys.solve(1e-9))
+  point = shifted(samples[sample], vec2(x[0], y[0]), tolerance)
+
+  // Where the pen rests or turns straight back, any direction is as good as another.
+  direction = vec2(x[1], y[1]).normalize() else vec2(1.0, 0.0)
+  Knot { sample, point, direction }
+}
+
+fn shifted(sample: Point, shift: Point, tolerance: F64) -> Point {
+  moved = sample + shift * min(1.0, max_shift * tolerance / shift.length())
+
+  // Rounding can carry it too far, if the tolerance is tiny beside the coordinates.
+  if is_within(moved, sample, tolerance) { moved } else { sample }
 }
 
 // Returns how far the pen had traveled at each sample. It's measured in strides that are longer

@@ -8,3 +8,15 @@ test "jitter doesn't add to the distance traveled" {
 test "going back does add to it" {
   expect travel([vec2(0.0, 0.0), vec2(3.0, 4.0), vec2(0.0, 0.0)], 1.0) == [0.0, 5.0, 10.0]
 }
+
+test "a smooth knot follows the stroke, and not its own noisy sample" {
+  samples = List.filled_by(201, i => vec2(F64(i), if i == 100 { 0.5 } else { 0.0 }))
+  knot = smooth(samples, 0, 100, 200, 1.0)
+  expect knot.point.y.abs() < 0.05 and distance(knot.point, samples[100]) < 0.5
+  expect knot.direction is some(direction) and distance(direction, vec2(1.0, 0.0)) < 0.001
+}
+
+test "a smooth knot stays within the tolerance of an outlier" {
+  samples = List.filled_by(201, i => vec2(F64(i), if i == 100 { 1.5 } else { 0.0 }))
+  expect distance(smooth(samples, 0, 100, 200, 1.0).point, samples[100]) <= 1.0
+}

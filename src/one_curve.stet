@@ -20,6 +20,10 @@ const damping = 1e-4
 // the curve could set off backward.
 const min_handle = 0.02
 
+// Where the pen didn't move, it stays this many tolerances ahead. With no handle at all, the curve
+// would have no direction, and would hide a kink between its neighbors.
+const resting_handle = 0.1
+
 // `worst` is the index in the run of the sample that was furthest from the last curve tried.
 pub type Attempt = fits(Cubic) | misses(Size)
 
@@ -30,6 +34,7 @@ pub fn attempt(run: [Point], start: Knot, end: Knot, tolerance: F64) -> Attempt 
 
   traveled = knots.travel(run, tolerance)
   length = traveled[run.size - 1]
+  shortest = max(length * min_handle, tolerance * resting_handle)
 
   // For each sample, this is the `t` of the point on the curve that it's matched with.
   var times = traveled.map(so_far => if so_far < length { so_far / length } else { 1.0 })
@@ -39,7 +44,7 @@ pub fn attempt(run: [Point], start: Knot, end: Knot, tolerance: F64) -> Attempt 
   for round in 0..max_rounds {
     weight = if round == 0 { 1.0 } else { sliding_weight }
     curve = improved(curve, run, times, start.direction, end.direction, weight)
-    curve = with_forward_handles(curve, start.direction, end.direction, length * min_handle)
+    curve = with_forward_handles(curve, start.direction, end.direction, shortest)
     for i in 1..run.size - 1 { times[i] = newton_step(curve, run[i], times[i]) }
 
     if passes_samples(curve, run, times, tolerance)
@@ -56,8 +61,17 @@ pub fn attempt(run: [Point], start: Knot, end: Knot, tolerance: F64) -> Attempt 
   :misses(worst)
 }
 
+// Returns a curve between the knots of two neighboring samples, which are `gap` apart.
+pub fn bridge(start: Knot, end: Knot, gap: F64, tolerance: F64) -> Cubic {
+  curve = first_guess(start, end, max(gap * max_bulge, tolerance * resting_handle))
+  if curve.control1.is_finite() and curve.control2.is_finite() { return curve }
+
+  // The gap overflowed.
+  Cubic { ..curve, control1: start.point, control2: end.point }
+}
+
 // Returns a curve that follows the knots' directions, with its control points `handle` away.
-pub fn first_guess(start: Knot, end: Knot, handle: F64) -> Cubic {
+fn first_guess(start: Knot, end: Knot, handle: F64) -> Cubic {
   chord = (end.point - start.point).normalize_or_zero()
   Cubic {
     start: start.point,
@@ -147,7 +161,7 @@ fn passes_samples(curve: Cubic, run: [Point], times: [F64], tolerance: F64) -> B
 
 // How far a curve may bulge between two samples, beyond the tolerance, as a share of their
 // distance. It needs some room, or a few samples of a large circle would come out as a polygon.
-pub const max_bulge = 0.25
+const max_bulge = 0.25
 
 // Checks that the curve doesn't swing out between one sample and the next. A curve lies inside the
 // hull of its four points, and each section's ends are already known to be near their samples.

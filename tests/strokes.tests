@@ -1,0 +1,64 @@
+// Strokes for the tests to fit.
+
+import math { tau }
+import random
+import strokefit { Point }
+
+pub fn point(x: F64, y: F64) -> Point { Point { x, y } }
+
+// Samples a shape as its parameter goes from 0 to 1.
+pub fn traced(count: Size, shape: fn(F64) -> Point) -> List<Point> {
+  List.filled_by(count, i => shape(F64(i) / F64(count - 1)))
+}
+
+pub fn circle(count: Size, radius: F64) -> List<Point> {
+  traced(count, t => point((t * tau).cos(), (t * tau).sin()) * radius)
+}
+
+// Each wave is 200 long and 80 from crest to trough.
+pub fn waves(count: Size, wave_count: F64) -> List<Point> {
+  traced(count, t => point(200.0 * wave_count * t, 40.0 * (t * wave_count * tau).sin()))
+}
+
+// Moves each sample by up to `radius`, in any direction.
+pub fn jittered(samples: [Point], radius: F64, seed: Int) -> List<Point> {
+  var rng = random.new(seed), moved = List<Point>()
+  for sample in samples {
+    angle = rng.float() * tau
+    moved.push(sample + point(angle.cos(), angle.sin()) * (radius * rng.float().sqrt()))
+  }
+
+  moved
+}
+
+// A generated stroke is a list of these. Between them they rest, crawl, leap, curl and turn back.
+pub data Gesture { turn: i8, curl: i8, pace: Pace, steps: Steps }
+pub type Steps = Int where 1 <= it <= 24
+pub type Gestures = List<Gesture> where it.size <= 8
+
+pub table Pace | step: F64 {
+  resting      | 0.0
+  crawling     | 0.3
+  writing      | 2.0
+  leaping      | 25.0
+}
+
+pub table Jitter | radius: F64 {
+  clean          | 0.0
+  slight         | 0.4
+  wild           | 3.0
+}
+
+pub fn scribble(gestures: [Gesture], jitter: Jitter, seed: Int) -> List<Point> {
+  var at = point(0.0, 0.0), heading = 0.0, samples: List<Point> = [at]
+  for gesture in gestures {
+    heading += F64(gesture.turn) / 256.0 * tau
+    for _ in 0..gesture.steps {
+      heading += F64(gesture.curl) / 256.0
+      at += point(heading.cos(), heading.sin()) * gesture.pace.step
+      samples.push(at)
+    }
+  }
+
+  jittered(samples, jitter.radius, seed)
+}
