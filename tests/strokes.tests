@@ -20,6 +20,20 @@ pub fn waves(count: Size, wave_count: F64) -> List<Point> {
   traced(count, t => point(200.0 * wave_count * t, 40.0 * (t * wave_count * tau).sin()))
 }
 
+// Joins the vertices with straight legs, so that vertex i is sample i * steps.
+pub fn polyline(vertices: [Point], steps: Size) -> List<Point> {
+  var samples: List<Point> = [vertices[0]]
+  for i in 1..vertices.size {
+    for step in 1..steps {
+      samples.push(vertices[i - 1].mix(vertices[i], F64(step) / F64(steps)))
+    }
+
+    samples.push(vertices[i])
+  }
+
+  samples
+}
+
 // Moves each sample by up to `radius`, in any direction.
 pub fn jittered(samples: [Point], radius: F64, seed: Int) -> List<Point> {
   var rng = random.new(seed), moved = List<Point>()
