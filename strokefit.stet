@@ -2,8 +2,9 @@
 
 pub module
 
+import ./src/corners { Finder }
 import ./src/geometry
-import ./src/knots
+import ./src/knots { Knot }
 import ./src/pieces
 
 pub type Point = geometry.Point
@@ -11,30 +12,94 @@ pub type Cubic = geometry.Cubic
 pub type Piece = pieces.Piece
 
 // `not_finite` has the index that the point would have had in the stroke.
-pub type Problem = bad_tolerance | not_finite(Size)
+pub type Problem = bad_tolerance | bad_corner_angle | bad_corner_reach | not_finite(Size)
 
 Problem is Shown {
   fn text(self) -> Text {
     match self {
       :bad_tolerance => "the tolerance has to be a finite number above 0"
+      :bad_corner_angle => "corner_angle has to be above 0 degrees and at most 180"
+      :bad_corner_reach => "corner_reach has to be above 0"
       :not_finite(index) => "point {index} has a coordinate that isn't finite"
     }
   }
 }
 
-// Fits a whole stroke. Every point ends up within `tolerance` of its piece's curve.
-pub fn fit(points: [Point], tolerance: F64) -> List<Piece> fails Problem {
-  if not (tolerance.is_finite() and tolerance > 0.0) { fail :bad_tolerance }
-  if points.find_where(point => not point.is_finite()) is some(index) { fail :not_finite(index) }
+// Says what counts as a corner. With the defaults, jitter that's smaller than the tolerance can't
+// make one out of a straight line.
+pub data Options {
+  // The least change of heading, in degrees.
+  corner_angle: F64 = 60.0,
 
-  match points {
-    [] => []
-    [only] => [pieces.dot(only)]
-    else => pieces.between(
-      points,
-      knots.pinned(points, 0),
-      knots.pinned(points, points.size - 1),
-      tolerance,
-    )
+  // How far to each side the headings are measured, in tolerances. Infinity turns corners off.
+  corner_reach: F64 = 4.0,
+}
+
+// Fits one stroke while it's being drawn.
+pub type Fitter {
+  pub readonly tolerance: F64,
+
+  // Every point that has been added. A piece's `first` and `last` are indexes in this list.
+  pub readonly samples: List<Point>,
+
+  // The finished pieces, from the start of the stroke. This list is only ever added to.
+  pub readonly settled: List<Piece>,
+
+  finder: Finder,
+}
+
+// `tolerance` is how far a sample may be from its curve, in the same units as the points.
+pub fn Fitter.new(tolerance: F64, options: Options = Options {}) -> Fitter fails Problem {
+  if not (tolerance.is_finite() and tolerance > 0.0) { fail :bad_tolerance }
+  if not (0.0 < options.corner_angle <= 180.0) { fail :bad_corner_angle }
+  if not (options.corner_reach > 0.0) { fail :bad_corner_reach }
+
+  rule = corners.Rule {
+    reach: options.corner_reach * tolerance,
+    angle: options.corner_angle.to_radians(),
   }
+
+  Fitter { tolerance, samples: [], settled: [], finder: Finder.new(rule) }
+}
+
+// Adds the stroke's next point, and returns the pieces that it settles. Usually there are none.
+pub fn Fitter.add(edit self, point: Point) -> List<Piece> fails Problem {
+  if not point.is_finite() { fail :not_finite(@samples.size) }
+
+  @samples.push(point)
+  corner = @finder.advance(@samples) else return []
+  finished = pieces.between(@samples, @anchor(), knots.corner(@samples, corner), @tolerance)
+  @settled.extend(finished)
+  finished
+}
+
+// Returns provisional pieces for the samples after the settled ones, as if the stroke ended here.
+// They're fitted afresh on each call, so call this once for each frame that you draw.
+pub fn Fitter.tail(self) -> List<Piece> {
+  if @samples.size <= 1 { return @samples.map(pieces.dot) }
+
+  var tail = List<Piece>(), start = @anchor()
+  for corner in @finder.at_end(@samples) {
+    end = knots.corner(@samples, corner)
+    tail.append(pieces.between(@samples, start, end, @tolerance))
+    start = end
+  }
+
+  tail + pieces.between(@samples, start, knots.pinned(@samples, @samples.size - 1), @tolerance)
+}
+
+// Returns the settled pieces and then the tail. Once the pen lifts, this is the finished stroke.
+pub fn Fitter.pieces(self) -> List<Piece> { @settled + @tail() }
+
+// Returns the knot where the settled pieces end.
+fn Fitter.anchor(self) -> Knot {
+  if @settled.last() is some(piece) { pieces.knot_after(piece) } else { knots.pinned(@samples, 0) }
+}
+
+// Fits a whole stroke, and gives the same pieces as adding its points to a Fitter.
+pub fn fit(points: [Point], tolerance: F64, options: Options = Options {}) -> List<Piece>
+    fails Problem {
+  var fitter = Fitter.new(tolerance, options)
+  for point in points { _ = fitter.add(point) }
+  fitter.pieces()
 }

@@ -14,11 +14,15 @@ const max_shift = 0.8
 
 // `point` is where the curves meet, and stands for the sample whose index is `sample`. At a smooth
 // join, both curves follow `direction`, which is a unit vector. Elsewhere they're free to turn.
-pub data Knot { sample: Size, point: Point, direction: Point? }
+pub data Knot { sample: Size, point: Point, direction: Point?, is_corner: Bool = false }
 
 // Returns a knot that's exactly on a sample, and leaves the direction free.
 pub fn pinned(samples: [Point], sample: Size) -> Knot {
   Knot { sample, point: samples[sample], direction: none }
+}
+
+pub fn corner(samples: [Point], sample: Size) -> Knot {
+  Knot { ..pinned(samples, sample), is_corner: true }
 }
 
 // Returns a smooth join at `sample`, for a run from `first` to `last` that's being split there.

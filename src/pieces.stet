@@ -5,7 +5,23 @@ import ./knots { Knot }
 import ./one_curve
 
 // A curve, and the samples that it stands for. Those run from `first` to `last`, inclusive.
-pub data Piece { curve: Cubic, first: Size, last: Size }
+// If it ends at a corner, the curve ends exactly on sample `last`. Otherwise it turns smoothly into
+// the next piece, if there is one.
+pub data Piece { curve: Cubic, first: Size, last: Size, ends_at_corner: Bool }
+
+// Returns the knot that the next piece has to start from.
+pub fn knot_after(piece: Piece) -> Knot {
+  Knot {
+    sample: piece.last,
+    point: piece.curve.end,
+    direction: if piece.ends_at_corner {
+      none
+    } else {
+      (piece.curve.end - piece.curve.control2).normalize()
+    },
+    is_corner: piece.ends_at_corner,
+  }
+}
 
 // Splitting at the worst sample can peel a long run apart a few samples at a time, which takes
 // quadratic time. So after this many splits within splits, runs are cut in half instead.
@@ -22,11 +38,11 @@ fn split(samples: [Point], start: Knot, end: Knot, tolerance: F64, depth: Size) 
   (first, last) = (start.sample, end.sample)
   if last == first + 1 {
     curve = one_curve.bridge(start, end, distance(samples[first], samples[last]), tolerance)
-    return [Piece { curve, first, last }]
+    return [Piece { curve, first, last, ends_at_corner: end.is_corner }]
   }
 
   match one_curve.attempt(samples[first..=last], start, end, tolerance) {
-    :fits(curve) => [Piece { curve, first, last }]
+    :fits(curve) => [Piece { curve, first, last, ends_at_corner: end.is_corner }]
     :misses(worst) => {
       sample = first + if depth < max_uneven_depth { worst } else { (last - first) / 2 }
       join = knots.smooth(samples, first, sample, last, tolerance)
@@ -42,5 +58,6 @@ pub fn dot(point: Point) -> Piece {
     curve: Cubic { start: point, control1: point, control2: point, end: point },
     first: 0,
     last: 0,
+    ends_at_corner: false,
   }
 }

@@ -1,16 +1,22 @@
-import strokefit { Point, fit }
+import strokefit { Options, Piece, fit }
 import ./rules
-import ./strokes { Gestures, Jitter, circle, jittered, point, scribble, traced, waves }
+import ./strokes { Gestures, Jitter, circle, jittered, point, polyline, scribble, traced, waves }
+
+const no_corners = Options { corner_reach: F64.infinity() }
+
+fn corners_of(pieces: [Piece]) -> List<Size> {
+  pieces.filter(piece => piece.ends_at_corner).map(piece => piece.last)
+}
 
 test "any scribble keeps the rules" (gestures: Gestures, jitter: Jitter, seed: u8) {
   samples = scribble(gestures, jitter, seed)
-  rules.expect_all(samples, fit(samples, 1.0), 1.0)
+  rules.expect_all(samples, fit(samples, 1.0, each(Options {}, no_corners)), 1.0)
 }
 
 test "points in no order at all keep the rules" (cells: List<(i8, i8)>) {
   samples = cells.map(((x, y)) => point(F64(x), F64(y)))
   tolerance = each(0.01, 1.0, 40.0)
-  rules.expect_all(samples, fit(samples, tolerance), tolerance)
+  rules.expect_all(samples, fit(samples, tolerance, each(Options {}, no_corners)), tolerance)
 }
 
 test "an empty stroke has no pieces, and a single point is a dot" {
@@ -45,10 +51,54 @@ test "a point that isn't finite is refused, by its index" {
 
 test "a split where the pen turns straight back is still smooth" {
   samples = [1.0, 0.0, 1.0, 5.0].map(y => point(0.0, y))
-  rules.expect_all(samples, fit(samples, 0.01), 0.01)
+  rules.expect_all(samples, fit(samples, 0.01, no_corners), 0.01)
 }
 
 test "a repeated sample doesn't hide a kink" {
   samples = [point(0.0, 4.0), point(0.0, 0.0), point(0.0, 0.0), point(1.0, 4.0), point(0.0, 5.0)]
-  rules.expect_all(samples, fit(samples, 0.01), 0.01)
+  rules.expect_all(samples, fit(samples, 0.01, no_corners), 0.01)
+}
+
+const square = [
+  point(0.0, 0.0),
+  point(50.0, 0.0),
+  point(50.0, 50.0),
+  point(0.0, 50.0),
+  point(0.0, 0.0),
+]
+
+test "a square is four straight pieces" {
+  steps = each(1, 2, 9, 100)
+  pieces = fit(polyline(square, steps), 1.0)
+  expect pieces.size == 4 and corners_of(pieces) == [steps, 2 * steps, 3 * steps]
+  for i, piece in pieces {
+    expect rules.gap(piece.curve.at(0.5), square[i].mix(square[i + 1], 0.5)) < 1e-6
+  }
+}
+
+test "a shaky square keeps its corners" (seed: u8) {
+  pieces = fit(jittered(polyline(square, 100), 0.4, seed), 1.0)
+  corners = pieces.filter(piece => piece.ends_at_corner)
+  expect corners.size == 3
+  for i, piece in corners { expect rules.gap(piece.curve.end, square[i + 1]) < 2.0 }
+
+  // Jitter can put a corner just off its vertex, and then the next side begins with a small hook.
+  expect pieces.size <= 6
+}
+
+test "the options say what counts as a corner" {
+  gentle = polyline([point(0.0, 0.0), point(50.0, 0.0), point(100.0, 40.0)], 50)
+  expect corners_of(fit(gentle, 1.0)).is_empty()
+  expect corners_of(fit(gentle, 1.0, Options { corner_angle: 30.0 })) == [50]
+
+  // The reach is in tolerances.
+  boxy = polyline(square, 50)
+  expect corners_of(fit(boxy, 20.0)).is_empty()
+  expect corners_of(fit(boxy, 20.0, Options { corner_reach: 1.0 })) == [50, 100, 150]
+  expect corners_of(fit(boxy, 1.0, no_corners)).is_empty()
+}
+
+test "bad options are refused" {
+  expect fit([], 1.0, Options { corner_angle: each(0.0, 180.5, F64.nan()) }) fails :bad_corner_angle
+  expect fit([], 1.0, Options { corner_reach: each(0.0, -1.0, F64.nan()) }) fails :bad_corner_reach
 }

@@ -77,9 +77,14 @@ fn expect_no_swings(samples: [Point], pieces: [Piece], tolerance: F64) {
   }
 }
 
-fn expect_no_kinks(pieces: [Piece]) {
+fn expect_clean_joins(samples: [Point], pieces: [Piece]) {
   for i in 1..pieces.size {
     (before, after) = (pieces[i - 1].curve, pieces[i].curve)
+    if pieces[i - 1].ends_at_corner {
+      expect before.end == samples[pieces[i].first]
+      continue
+    }
+
     (arriving, leaving) = (before.end - before.control2, after.control1 - after.start)
     expect arriving.cross(leaving).atan2(arriving.dot(leaving)).abs() < 1e-6
   }
@@ -89,5 +94,5 @@ pub fn expect_all(samples: [Point], pieces: [Piece], tolerance: F64) {
   expect_covered(samples, pieces)
   expect_close(samples, pieces, tolerance)
   expect_no_swings(samples, pieces, tolerance)
-  expect_no_kinks(pieces)
+  expect_clean_joins(samples, pieces)
 }

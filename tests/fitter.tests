@@ -1,0 +1,41 @@
+import strokefit { Fitter, Piece, fit }
+import ./rules
+import ./strokes { Gestures, Jitter, point, polyline, scribble }
+
+test "after every point, the stroke is covered and what had settled is unchanged" (
+  gestures: Gestures,
+  jitter: Jitter,
+  seed: u8,
+) {
+  samples = scribble(gestures, jitter, seed)
+  var fitter = Fitter.new(1.0), drawn = List<Piece>()
+  for i, sample in samples {
+    drawn.append(fitter.add(sample))
+    expect fitter.settled == drawn
+    tail = fitter.tail()
+    rules.expect_covered(samples[..=i], drawn + tail)
+    rules.expect_close(samples, tail, 1.0)
+  }
+
+  expect fitter.samples == samples
+  expect fitter.pieces() == drawn + fitter.tail() and fitter.pieces() == fit(samples, 1.0)
+}
+
+test "a corner shows in the tail first, and soon settles what came before it" {
+  samples = polyline([point(0.0, 0.0), point(50.0, 0.0), point(50.0, 50.0)], 50)
+  var fitter = Fitter.new(1.0)
+  for sample in samples[..=54] { _ = fitter.add(sample) }
+  expect fitter.settled.is_empty()
+  expect fitter.tail().map(piece => (piece.last, piece.ends_at_corner)) == [(50, true), (54, false)]
+
+  for sample in samples[55..=62] { _ = fitter.add(sample) }
+  expect fitter.settled.map(piece => (piece.last, piece.ends_at_corner)) == [(50, true)]
+}
+
+test "a refused point leaves the stroke as it was" {
+  var fitter = Fitter.new(1.0)
+  _ = fitter.add(point(0.0, 0.0))
+  expect fitter.add(point(F64.nan(), 0.0)) fails :not_finite(1)
+  _ = fitter.add(point(9.0, 0.0))
+  expect fitter.pieces() == fit([point(0.0, 0.0), point(9.0, 0.0)], 1.0)
+}
