@@ -11,6 +11,9 @@ pub type Point = geometry.Point
 pub type Cubic = geometry.Cubic
 pub type Piece = pieces.Piece
 
+// The last pieces of a smooth run stay provisional, since more samples may well reshape them.
+const held_back = 2
+
 // `not_finite` has the index that the point would have had in the stroke.
 pub type Problem = bad_tolerance | bad_corner_angle | bad_corner_reach | not_finite(Size)
 
@@ -46,6 +49,9 @@ pub type Fitter {
   pub readonly settled: List<Piece>,
 
   finder: Finder,
+
+  // We next look for finished pieces when the corners have been decided up to this sample.
+  next_review: Size = 0,
 }
 
 // `tolerance` is how far a sample may be from its curve, in the same units as the points.
@@ -67,8 +73,22 @@ pub fn Fitter.add(edit self, point: Point) -> List<Piece> fails Problem {
   if not point.is_finite() { fail :not_finite(@samples.size) }
 
   @samples.push(point)
-  corner = @finder.advance(@samples) else return []
-  finished = pieces.between(@samples, @anchor(), knots.corner(@samples, corner), @tolerance)
+  start = @anchor()
+  var finished = List<Piece>()
+  if @finder.advance(@samples) is some(corner) {
+    finished = pieces.between(@samples, start, knots.corner(@samples, corner), @tolerance)
+    @next_review = corner
+  } else if @finder.decided() > max(@next_review, start.sample) {
+    // Settling any further than this could smooth over a corner that we haven't seen yet.
+    end = knots.loose(@samples, start.sample, @finder.decided(), @tolerance)
+    finished = pieces.between(@samples, start, end, @tolerance)
+    finished.truncate(max(finished.size - held_back, 0))
+
+    // A review refits all that's unsettled, so waiting for that to grow by a quarter keeps the
+    // total work in proportion to the stroke.
+    @next_review = end.sample + (end.sample - (finished.last()?.last else start.sample)) / 4
+  }
+
   @settled.extend(finished)
   finished
 }

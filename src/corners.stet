@@ -30,6 +30,9 @@ pub fn Finder.advance(edit self, samples: [Point]) -> Size? {
   corner
 }
 
+// No corner will ever be found at or before this sample, apart from those that already have been.
+pub fn Finder.decided(self) -> Size { max(@marks[0], @found.last() else 0) }
+
 // Returns the further corners that there would be if the stroke ended here.
 pub fn Finder.at_end(self, samples: [Point]) -> List<Size> {
   newest = samples.size - 1

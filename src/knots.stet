@@ -56,6 +56,12 @@ pub fn smooth(samples: [Point], first: Size, sample: Size, last: Size, tolerance
   Knot { sample, point, direction }
 }
 
+// Returns a knot for the end of a run that's still growing. It sheds its noise as a smooth join
+// does, but leaves the direction free.
+pub fn loose(samples: [Point], first: Size, sample: Size, tolerance: F64) -> Knot {
+  Knot { ..smooth(samples, first, sample, samples.size - 1, tolerance), direction: none }
+}
+
 fn shifted(sample: Point, shift: Point, tolerance: F64) -> Point {
   moved = sample + shift * min(1.0, max_shift * tolerance / shift.length())
 

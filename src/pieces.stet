@@ -31,7 +31,30 @@ const max_uneven_depth = 24
 pub fn between(samples: [Point], start: Knot, end: Knot, tolerance: F64) -> List<Piece> {
   require start.sample < end.sample < samples.size
 
-  split(samples, start, end, tolerance, 0)
+  merged(samples, split(samples, start, end, tolerance, 0), start, end, tolerance)
+}
+
+// Joins neighbors that one curve can replace. An early split often turns out not to be needed once
+// the later ones are made.
+fn merged(
+  samples: [Point],
+  pieces: [Piece],
+  start: Knot,
+  end: Knot,
+  tolerance: F64,
+) -> List<Piece> {
+  var done = List<Piece>(), current = pieces[0], from = start
+  for i in 1..pieces.size {
+    to = if i == pieces.size - 1 { end } else { knot_after(pieces[i]) }
+    if one_curve.attempt(samples[from.sample..=to.sample], from, to, tolerance) is :fits(curve) {
+      current = Piece { ..pieces[i], curve, first: from.sample }
+    } else {
+      done.push(current)
+      (from, current) = (knot_after(current), pieces[i])
+    }
+  }
+
+  done + [current]
 }
 
 fn split(samples: [Point], start: Knot, end: Knot, tolerance: F64, depth: Size) -> List<Piece> {

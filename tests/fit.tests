@@ -37,7 +37,7 @@ test "a shaky straight line is one piece" (seed: u8) {
 
 test "hundreds of jittery samples become a handful of curves" (seed: u8) {
   expect fit(jittered(circle(400, 100.0), 0.5, seed), 1.0).size <= 6
-  expect fit(jittered(waves(600, 3.0), 0.5, seed), 1.0).size <= 18  // That is 3 for each half wave.
+  expect fit(jittered(waves(600, 3.0), 0.5, seed), 1.0).size <= 11
 }
 
 test "a bad tolerance is refused" {
@@ -83,7 +83,7 @@ test "a shaky square keeps its corners" (seed: u8) {
   for i, piece in corners { expect rules.gap(piece.curve.end, square[i + 1]) < 2.0 }
 
   // Jitter can put a corner just off its vertex, and then the next side begins with a small hook.
-  expect pieces.size <= 6
+  expect pieces.size <= 5
 }
 
 test "the options say what counts as a corner" {

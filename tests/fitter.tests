@@ -1,6 +1,6 @@
 import strokefit { Fitter, Piece, fit }
 import ./rules
-import ./strokes { Gestures, Jitter, point, polyline, scribble }
+import ./strokes { Gestures, Jitter, jittered, point, polyline, scribble, waves }
 
 test "after every point, the stroke is covered and what had settled is unchanged" (
   gestures: Gestures,
@@ -38,4 +38,25 @@ test "a refused point leaves the stroke as it was" {
   expect fitter.add(point(F64.nan(), 0.0)) fails :not_finite(1)
   _ = fitter.add(point(9.0, 0.0))
   expect fitter.pieces() == fit([point(0.0, 0.0), point(9.0, 0.0)], 1.0)
+}
+
+test "a long smooth stroke settles as it goes" {
+  // Each wave has 100 samples.
+  samples = jittered(waves(2000, 20.0), 0.4, 7)
+  var fitter = Fitter.new(1.0)
+  for i, sample in samples {
+    _ = fitter.add(sample)
+    expect i - (fitter.settled.last()?.last else 0) < 400
+  }
+
+  expect fitter.settled.all(piece => not piece.ends_at_corner)
+  rules.expect_all(samples, fitter.pieces(), 1.0)
+}
+
+test "a corner is kept wherever it falls among the settling pieces" {
+  curved = copy waves(300, 3.0)[..each(150..260)]
+  (vertex, before) = (curved[curved.size - 1], curved[curved.size - 2])
+  away = (vertex - before).perpendicular().normalize_or_zero()
+  pieces = fit(curved + polyline([vertex, vertex + away * 30.0], 15)[1..], 1.0)
+  expect pieces.filter(piece => piece.ends_at_corner).map(piece => piece.curve.end) == [vertex]
 }
