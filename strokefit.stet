@@ -22,7 +22,7 @@ Problem is Shown {
     match self {
       :bad_tolerance => "the tolerance has to be a finite number above 0"
       :bad_corner_angle => "corner_angle has to be above 0 degrees and at most 180"
-      :bad_corner_reach => "corner_reach has to be above 0"
+      :bad_corner_reach => "corner_reach has to be a finite number above 0"
       :not_finite(index) => "point {index} has a coordinate that isn't finite"
     }
   }
@@ -31,10 +31,10 @@ Problem is Shown {
 // Says what counts as a corner. With the defaults, jitter that's smaller than the tolerance can't
 // make one out of a straight line.
 pub data Options {
-  // The least change of heading, in degrees.
-  corner_angle: F64 = 60.0,
+  // The least change of heading, in degrees. With none, the whole stroke is smooth.
+  corner_angle: F64? = 60.0,
 
-  // How far to each side the headings are measured, in tolerances. Infinity turns corners off.
+  // How far to each side the headings are measured, in tolerances.
   corner_reach: F64 = 4.0,
 }
 
@@ -57,12 +57,14 @@ pub type Fitter {
 // `tolerance` is how far a sample may be from its curve, in the same units as the points.
 pub fn Fitter.new(tolerance: F64, options: Options = Options {}) -> Fitter fails Problem {
   if not (tolerance.is_finite() and tolerance > 0.0) { fail :bad_tolerance }
-  if not (0.0 < options.corner_angle <= 180.0) { fail :bad_corner_angle }
-  if not (options.corner_reach > 0.0) { fail :bad_corner_reach }
+  if options.corner_angle is some(angle) and not (0.0 < angle <= 180.0) { fail :bad_corner_angle }
+  if not (options.corner_reach.is_finite() and options.corner_reach > 0.0) {
+    fail :bad_corner_reach
+  }
 
   rule = corners.Rule {
     reach: options.corner_reach * tolerance,
-    angle: options.corner_angle.to_radians(),
+    angle: options.corner_angle?.to_radians(),
   }
 
   Fitter { tolerance, samples: [], settled: [], finder: Finder.new(rule) }

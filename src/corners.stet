@@ -8,8 +8,8 @@
 
 import ./geometry { Point, distance }
 
-// `angle` is in radians.
-pub data Rule { reach: F64, angle: F64 }
+// `angle` is in radians. With none, nothing is a corner.
+pub data Rule { reach: F64, angle: F64? }
 
 // The indexes of the last four marks, oldest first.
 type Marks = [Size; 4]
@@ -56,10 +56,11 @@ fn pushed(marks: Marks, mark: Size) -> Marks { [marks[1], marks[2], marks[3], ma
 // Looks for a corner around marks[2]. An arm can't pass the previous corner, which keeps one bend
 // from being found twice.
 fn corner_near(samples: [Point], marks: Marks, newest: Size, previous: Size, rule: Rule) -> Size? {
+  angle = try rule.angle
   middle = try tip(samples, marks[1], marks[3])
   back = try arm_before(samples, middle, max(marks[0], previous), rule.reach)
   ahead = try arm_after(samples, middle, newest, rule.reach)
-  if turn(samples[back], samples[middle], samples[ahead]) >= rule.angle {
+  if turn(samples[back], samples[middle], samples[ahead]) >= angle {
     tip(samples, back, ahead)
   } else {
     none

@@ -2,7 +2,7 @@ import strokefit { Options, Piece, fit }
 import ./rules
 import ./strokes { Gestures, Jitter, circle, jittered, point, polyline, scribble, traced, waves }
 
-const no_corners = Options { corner_reach: F64.infinity() }
+const no_corners = Options { corner_angle: none }
 
 fn corners_of(pieces: [Piece]) -> List<Size> {
   pieces.filter(piece => piece.ends_at_corner).map(piece => piece.last)
@@ -100,5 +100,7 @@ test "the options say what counts as a corner" {
 
 test "bad options are refused" {
   expect fit([], 1.0, Options { corner_angle: each(0.0, 180.5, F64.nan()) }) fails :bad_corner_angle
-  expect fit([], 1.0, Options { corner_reach: each(0.0, -1.0, F64.nan()) }) fails :bad_corner_reach
+  expect fit([], 1.0, Options {
+    corner_reach: each(0.0, -1.0, F64.nan(), F64.infinity()),
+  }) fails :bad_corner_reach
 }

@@ -1,4 +1,4 @@
-import strokefit { Fitter, Piece, fit }
+import strokefit { Fitter, Options, Piece, fit }
 import ./rules
 import ./strokes { Gestures, Jitter, jittered, point, polyline, scribble, waves }
 
@@ -40,10 +40,10 @@ test "a refused point leaves the stroke as it was" {
   expect fitter.pieces() == fit([point(0.0, 0.0), point(9.0, 0.0)], 1.0)
 }
 
-test "a long smooth stroke settles as it goes" {
+test "a long smooth stroke settles as it goes, with corners on or off" {
   // Each wave has 100 samples.
   samples = jittered(waves(2000, 20.0), 0.4, 7)
-  var fitter = Fitter.new(1.0)
+  var fitter = Fitter.new(1.0, each(Options {}, Options { corner_angle: none }))
   for i, sample in samples {
     _ = fitter.add(sample)
     expect i - (fitter.settled.last()?.last else 0) < 400
