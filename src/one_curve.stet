@@ -32,6 +32,8 @@ pub type Attempt = fits(Cubic) | misses(Size)
 pub fn attempt(run: [Point], start: Knot, end: Knot, tolerance: F64) -> Attempt {
   require run.size >= 3
 
+  if run.any(sample => is_lost_in_rounding(tolerance, sample)) { return :misses(run.size / 2) }
+
   traveled = knots.travel(run, tolerance)
   length = traveled[run.size - 1]
   shortest = max(length * min_handle, tolerance * resting_handle)
@@ -59,6 +61,12 @@ pub fn attempt(run: [Point], start: Knot, end: Knot, tolerance: F64) -> Attempt 
   }
 
   :misses(worst)
+}
+
+// With so fine a tolerance, a curve could seem to pass a sample only because of how we rounded. The
+// run is split until each sample is the end of a curve, which is exact.
+fn is_lost_in_rounding(tolerance: F64, sample: Point) -> Bool {
+  tolerance < sample.max_abs_component() * (16.0 * F64.epsilon())
 }
 
 // Returns a curve between the knots of two neighboring samples, which are `gap` apart.

@@ -1,0 +1,57 @@
+// Coordinates and tolerances at the edges of what a float can hold.
+
+import strokefit { Piece, Point, fit }
+import ./rules
+import ./strokes { jittered, point, polyline, waves }
+
+fn is_finite(piece: Piece) -> Bool {
+  [piece.curve.start, piece.curve.control1, piece.curve.control2, piece.curve.end].all(
+    each_point => each_point.is_finite()
+  )
+}
+
+fn waves_then_corner() -> List<Point> {
+  jittered(waves(200, 2.0) + polyline([point(400.0, 0.0), point(450.0, -40.0)], 30)[1..], 0.4, 1)
+}
+
+const magnitudes = [0.0, 5e-324, 1e-300, 1e-160, 1.0, 1e17, 1e160, 1e300, F64.max_value()]
+type Magnitude = Int where 0 <= it < 9
+data Coordinate { magnitude: Magnitude, is_negative: Bool }
+
+fn Coordinate.value(self) -> F64 {
+  if @is_negative { -magnitudes[@magnitude] } else { magnitudes[@magnitude] }
+}
+
+test "any finite points get finite curves that cover them" (
+  coordinates: List<(Coordinate, Coordinate)>,
+) {
+  samples = coordinates.map(((x, y)) => point(x.value(), y.value()))
+  pieces = fit(samples, magnitudes[each(1..9)])
+  rules.expect_covered(samples, pieces)
+  expect pieces.all(is_finite)
+}
+
+test "the units don't matter" {
+  (samples, unit) = (waves_then_corner(), 1.0.ldexp(each(-400, -20, 20, 400)))
+  scaled = fit(samples.map(sample => sample * unit), unit)
+  plain = fit(samples, 1.0)
+  expect scaled.map(piece => (piece.last, piece.ends_at_corner))
+    == plain.map(piece => (piece.last, piece.ends_at_corner))
+  for i, piece in plain {
+    expect scaled[i].curve.control1 == piece.curve.control1 * unit
+  }
+}
+
+test "a stroke that's far from the origin fits as well" {
+  samples = waves_then_corner().map(sample => sample + point(1e9, -1e9))
+  pieces = fit(samples, 1.0)
+  rules.expect_all(samples, pieces, 1.0)
+  expect pieces.size <= 8
+}
+
+test "a tolerance that's finer than the coordinates' precision is still met" {
+  samples = waves_then_corner()
+  pieces = fit(samples, 1e-30)
+  rules.expect_covered(samples, pieces)
+  rules.expect_close(samples, pieces, 1e-30)
+}
