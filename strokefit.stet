@@ -6,6 +6,9 @@ import ./src/corners { Finder }
 import ./src/geometry
 import ./src/knots { Knot }
 import ./src/pieces
+import ./src/promises {
+  begins_stroke, extent, is_faithful, keeps_corners, replaces, resumes, stands_for,
+}
 
 pub type Point = geometry.Point
 pub type Cubic = geometry.Cubic
@@ -53,9 +56,24 @@ pub type Fitter {
   // We next look for finished pieces when the corners have been decided up to this sample.
   next_review: Size = 0,
 }
+  claim begins_stroke(@settled, @samples, @tolerance)
+  claim keeps_corners(@settled, @finder.found)
+
+  // Nothing is settled where a corner could still turn up.
+  claim extent(@settled) <= @finder.decided() and @finder.is_within_first(@samples.size)
+  claim @finder.decided() == 0 or @finder.decided() < @samples.size - 1
+
+  // A settled piece never changes, whichever method is called.
+  claim every pub method {
+    @settled.size >= old @settled.size and identical(@settled[..old @settled.size], old @settled)
+  }
 
 // `tolerance` is how far a sample may be from its curve, in the same units as the points.
 pub fn Fitter.new(tolerance: F64, options: Options = Options {}) -> Fitter fails Problem {
+  claim if succeeds {
+    identical(result.tolerance, tolerance) and result.samples.is_empty()
+  }
+
   if not (tolerance.is_finite() and tolerance > 0.0) { fail :bad_tolerance }
   if options.corner_angle is some(angle) and not (0.0 < angle <= 180.0) { fail :bad_corner_angle }
   if not (options.corner_reach.is_finite() and options.corner_reach > 0.0) {
@@ -72,10 +90,17 @@ pub fn Fitter.new(tolerance: F64, options: Options = Options {}) -> Fitter fails
 
 // Adds the stroke's next point, and returns the pieces that it settles. Usually there are none.
 pub fn Fitter.add(edit self, point: Point) -> List<Piece> fails Problem {
+  claim fails == not point.is_finite()
+  claim if succeeds {
+    identical(@samples, old @samples + [point]) and identical(@settled, old @settled + result)
+  } else {
+    identical(self, old self)
+  }
+
   if not point.is_finite() { fail :not_finite(@samples.size) }
 
   @samples.push(point)
-  start = @anchor()
+  start = anchor(@samples, @settled)
   var finished = List<Piece>()
   if @finder.advance(@samples) is some(corner) {
     finished = pieces.between(@samples, start, knots.corner(@samples, corner), @tolerance)
@@ -98,10 +123,19 @@ pub fn Fitter.add(edit self, point: Point) -> List<Piece> fails Problem {
 // Returns provisional pieces for the samples after the settled ones, as if the stroke ended here.
 // They're fitted afresh on each call, so call this once for each frame that you draw.
 pub fn Fitter.tail(self) -> List<Piece> {
+  claim replaces(@settled + result, @samples, @tolerance)
+  claim if @samples.size > 1 { keeps_corners(result, @finder.at_end(@samples)) }
+
   if @samples.size <= 1 { return @samples.map(pieces.dot) }
 
-  var tail = List<Piece>(), start = @anchor()
-  for corner in @finder.at_end(@samples) {
+  var tail = List<Piece>(), start = anchor(@samples, @settled)
+  last_corners = @finder.at_end(@samples)
+  for at, corner in last_corners {
+    invariant begins_stroke(@settled + tail, @samples, @tolerance)
+    invariant resumes(@settled + tail, start) and stands_for(start, @samples, @tolerance)
+    invariant start.sample == if at == 0 { extent(@settled) } else { last_corners[at - 1] }
+    invariant keeps_corners(tail, last_corners[..at])
+
     end = knots.corner(@samples, corner)
     tail.append(pieces.between(@samples, start, end, @tolerance))
     start = end
@@ -111,17 +145,31 @@ pub fn Fitter.tail(self) -> List<Piece> {
 }
 
 // Returns the settled pieces and then the tail. Once the pen lifts, this is the finished stroke.
-pub fn Fitter.pieces(self) -> List<Piece> { @settled + @tail() }
+pub fn Fitter.pieces(self) -> List<Piece> {
+  claim replaces(result, @samples, @tolerance)
+  claim identical(result[..@settled.size], @settled)
+  claim keeps_corners(result, @finder.found)
+  claim if @samples.size > 1 { keeps_corners(result, @finder.at_end(@samples)) }
+
+  @settled + @tail()
+}
 
 // Returns the knot where the settled pieces end.
-fn Fitter.anchor(self) -> Knot {
-  if @settled.last() is some(piece) { pieces.knot_after(piece) } else { knots.pinned(@samples, 0) }
+fn anchor(samples: [Point], settled: [Piece]) -> Knot {
+  if settled.last() is some(piece) { pieces.knot_after(piece) } else { knots.pinned(samples, 0) }
 }
 
 // Fits a whole stroke, and gives the same pieces as adding its points to a Fitter.
 pub fn fit(points: [Point], tolerance: F64, options: Options = Options {}) -> List<Piece>
     fails Problem {
+  claim if succeeds { replaces(result, points, tolerance) }
+
   var fitter = Fitter.new(tolerance, options)
-  for point in points { _ = fitter.add(point) }
+  for at, point in points {
+    invariant identical(fitter.samples, points[..at]) and identical(fitter.tolerance, tolerance)
+
+    _ = fitter.add(point)
+  }
+
   fitter.pieces()
 }

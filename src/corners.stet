@@ -15,12 +15,27 @@ pub data Rule { reach: F64, angle: F64? }
 type Marks = [Size; 4]
 
 pub type Finder { rule: Rule, marks: Marks, pub readonly found: List<Size> }
+  claim @marks[0] <= @marks[1] <= @marks[2] <= @marks[3]
+  claim every corner in @found { corner < @marks[3] }
+
+// The finder has looked at no more than `count` samples.
+pub spec fn Finder.is_within_first(self, count: Int) -> Bool { @marks[3] == 0 or @marks[3] < count }
 
 pub fn Finder.new(rule: Rule) -> Finder { Finder { rule, marks: [0; 4], found: [] } }
 
 // Takes note of the last of `samples`, and returns a corner if that reveals one. The corner is a
 // little way back, since it takes some of the stroke on each side to tell it from jitter.
 pub fn Finder.advance(edit self, samples: [Point]) -> Size? {
+  proved require samples.size > 0 and @is_within_first(samples.size - 1)
+
+  claim @is_within_first(samples.size)
+  claim @decided() >= (old self).decided() and (@decided() == 0 or @decided() < samples.size - 1)
+  claim if result is some(corner) {
+    @found == old @found + [corner] and (old self).decided() < corner <= @decided()
+  } else {
+    @found == old @found
+  }
+
   newest = samples.size - 1
   if distance(samples[@marks[3]], samples[newest]) < @rule.reach { return none }
 
@@ -35,11 +50,18 @@ pub fn Finder.decided(self) -> Size { max(@marks[0], @found.last() else 0) }
 
 // Returns the further corners that there would be if the stroke ended here.
 pub fn Finder.at_end(self, samples: [Point]) -> List<Size> {
+  claim every corner in result { @decided() < corner < samples.size - 1 }
+  claim every i in 1..result.size { result[i - 1] < result[i] }
+
   newest = samples.size - 1
-  var marks = @marks, previous = @found.last() else 0, corners = List<Size>()
+  var marks = @marks, previous = @decided(), corners = List<Size>()
 
   // The last two marks haven't been looked around yet. The end stands in for the marks after them.
   for _ in 0..2 {
+    invariant previous >= @decided()
+    invariant every corner in corners { @decided() < corner <= previous and corner < newest }
+    invariant every i in 1..corners.size { corners[i - 1] < corners[i] }
+
     if corner_near(samples, marks, newest, previous, @rule) is some(corner) {
       corners.push(corner)
       previous = corner
@@ -56,6 +78,8 @@ fn pushed(marks: Marks, mark: Size) -> Marks { [marks[1], marks[2], marks[3], ma
 // Looks for a corner around marks[2]. An arm can't pass the previous corner, which keeps one bend
 // from being found twice.
 fn corner_near(samples: [Point], marks: Marks, newest: Size, previous: Size, rule: Rule) -> Size? {
+  claim if result is some(corner) { max(marks[0], previous) < corner < newest }
+
   angle = try rule.angle
   middle = try tip(samples, marks[1], marks[3])
   back = try arm_before(samples, middle, max(marks[0], previous), rule.reach)
@@ -68,6 +92,8 @@ fn corner_near(samples: [Point], marks: Marks, newest: Size, previous: Size, rul
 }
 
 fn arm_before(samples: [Point], from: Size, limit: Size, reach: F64) -> Size? {
+  claim if result is some(end) { limit <= end < from }
+
   for i in reverse limit..from {
     if distance(samples[i], samples[from]) >= reach { return i }
   }
@@ -76,6 +102,8 @@ fn arm_before(samples: [Point], from: Size, limit: Size, reach: F64) -> Size? {
 }
 
 fn arm_after(samples: [Point], from: Size, limit: Size, reach: F64) -> Size? {
+  claim if result is some(end) { from < end <= limit }
+
   for i in from + 1..=limit {
     if distance(samples[i], samples[from]) >= reach { return i }
   }
@@ -86,6 +114,8 @@ fn arm_after(samples: [Point], from: Size, limit: Size, reach: F64) -> Size? {
 // Returns the sample between two others that's the longest detour. Unlike the distance from their
 // chord, that also finds the tip of a stroke that doubles back on itself.
 fn tip(samples: [Point], from: Size, to: Size) -> Size? {
+  claim if result is some(sample) { from < sample < to }
+
   if to - from < 2 { return none }
   detour_at = samples[from + 1..to].find_max_by(
     sample => distance(samples[from], sample) + distance(sample, samples[to])

@@ -3,6 +3,7 @@
 import vectors { vec2 }
 import ./geometry { Point, distance, is_within }
 import ./least_squares { NormalEquations }
+import ./promises { is_near, stands_for }
 
 // A join's direction is read from this share of its shorter side. A long curve needs a long look,
 // since a small error in its direction carries it far from the samples.
@@ -32,6 +33,8 @@ pub fn corner(samples: [Point], sample: Size) -> Knot {
 pub fn smooth(samples: [Point], first: Size, sample: Size, last: Size, tolerance: F64) -> Knot {
   require first < sample < last < samples.size
 
+  claim result.sample == sample and not result.is_corner and stands_for(result, samples, tolerance)
+
   (run, center) = (samples[first..=last], sample - first)
   traveled = travel(run, tolerance)
   shorter_side = min(traveled[center], traveled[run.size - 1] - traveled[center])
@@ -59,10 +62,14 @@ pub fn smooth(samples: [Point], first: Size, sample: Size, last: Size, tolerance
 // Returns a knot for the end of a run that's still growing. It sheds its noise as a smooth join
 // does, but leaves the direction free.
 pub fn loose(samples: [Point], first: Size, sample: Size, tolerance: F64) -> Knot {
+  claim result.sample == sample and not result.is_corner and stands_for(result, samples, tolerance)
+
   Knot { ..smooth(samples, first, sample, samples.size - 1, tolerance), direction: none }
 }
 
 fn shifted(sample: Point, shift: Point, tolerance: F64) -> Point {
+  claim is_near(result, sample, tolerance)
+
   moved = sample + shift * min(1.0, max_shift * tolerance / shift.length())
 
   // Rounding can carry it too far, if the tolerance is tiny beside the coordinates.
@@ -72,6 +79,8 @@ fn shifted(sample: Point, shift: Point, tolerance: F64) -> Point {
 // Returns how far the pen had traveled at each sample. It's measured in strides that are longer
 // than any jitter, since adding up every little step would count a resting pen as moving.
 pub fn travel(run: [Point], tolerance: F64) -> List<F64> {
+  claim result.size == run.size
+
   var foothold = run.first() else return []
   var traveled = 0.0, distances = List<F64>()
   for sample in run {

@@ -4,6 +4,7 @@ import vectors { vec2 }
 import ./geometry { Cubic, Point, distance, is_within, nearest_on_segment }
 import ./knots { Knot }
 import ./least_squares { NormalEquations }
+import ./promises { passes_near }
 
 // These only decide how hard we try. A run that we give up on is split.
 const max_rounds = 16
@@ -32,6 +33,12 @@ pub type Attempt = fits(Cubic) | misses(Size)
 pub fn attempt(run: [Point], start: Knot, end: Knot, tolerance: F64) -> Attempt {
   require run.size >= 3
 
+  claim match result {
+    :fits(curve) => runs_between(curve, start.point, end.point)
+      and every i in 1..run.size - 1 { passes_near(curve, run[i], tolerance) }
+    :misses(worst) => 0 < worst < run.size - 1
+  }
+
   if run.any(sample => is_lost_in_rounding(tolerance, sample)) { return :misses(run.size / 2) }
 
   traveled = knots.travel(run, tolerance)
@@ -44,6 +51,8 @@ pub fn attempt(run: [Point], start: Knot, end: Knot, tolerance: F64) -> Attempt 
 
   var curve = first_guess(start, end, length / 3.0), worst = 1, last_error = F64.infinity()
   for round in 0..max_rounds {
+    invariant runs_between(curve, start.point, end.point) and 0 < worst < run.size - 1
+
     weight = if round == 0 { 1.0 } else { sliding_weight }
     curve = improved(curve, run, times, start.direction, end.direction, weight)
     curve = with_forward_handles(curve, start.direction, end.direction, shortest)
@@ -63,6 +72,10 @@ pub fn attempt(run: [Point], start: Knot, end: Knot, tolerance: F64) -> Attempt 
   :misses(worst)
 }
 
+pub spec fn runs_between(curve: Cubic, start: Point, end: Point) -> Bool {
+  identical(curve.start, start) and identical(curve.end, end)
+}
+
 // With so fine a tolerance, a curve could seem to pass a sample only because of how we rounded. The
 // run is split until each sample is the end of a curve, which is exact.
 fn is_lost_in_rounding(tolerance: F64, sample: Point) -> Bool {
@@ -71,6 +84,8 @@ fn is_lost_in_rounding(tolerance: F64, sample: Point) -> Bool {
 
 // Returns a curve between the knots of two neighboring samples, which are `gap` apart.
 pub fn bridge(start: Knot, end: Knot, gap: F64, tolerance: F64) -> Cubic {
+  claim runs_between(result, start.point, end.point)
+
   curve = first_guess(start, end, max(gap * max_bulge, tolerance * resting_handle))
   if curve.control1.is_finite() and curve.control2.is_finite() { return curve }
 
@@ -98,6 +113,10 @@ fn improved(
   arriving: Point?,
   weight_along: F64,
 ) -> Cubic {
+  require times.size == run.size
+
+  claim runs_between(result, curve.start, curve.end)
+
   (a, b) = freedom(leaving)
   (c, d) = freedom(arriving)
   var equations = NormalEquations.new()
@@ -126,6 +145,8 @@ fn freedom(direction: Point?) -> (Point, Point) {
 }
 
 fn with_forward_handles(curve: Cubic, leaving: Point?, arriving: Point?, shortest: F64) -> Cubic {
+  claim runs_between(result, curve.start, curve.end)
+
   var fixed = curve
   if leaving is some(direction) and (curve.control1 - curve.start).dot(direction) < shortest {
     fixed.control1 = curve.start + direction * shortest
@@ -148,6 +169,10 @@ fn newton_step(curve: Cubic, sample: Point, t: F64) -> F64 {
 }
 
 fn worst_sample(curve: Cubic, run: [Point], times: [F64]) -> (Size, F64) {
+  require times.size == run.size, run.size >= 3
+
+  claim 0 < result.0 < run.size - 1
+
   var worst: Size = run.size / 2, largest = 0.0
   for i in 1..run.size - 1 {
     error = (curve.at(times[i]) - run[i]).length_squared()
@@ -158,7 +183,15 @@ fn worst_sample(curve: Cubic, run: [Point], times: [F64]) -> (Size, F64) {
 }
 
 fn passes_samples(curve: Cubic, run: [Point], times: [F64], tolerance: F64) -> Bool {
+  require times.size == run.size
+
+  claim if result {
+    every i in 1..run.size - 1 { passes_near(curve, run[i], tolerance) }
+  }
+
   for i in 1..run.size - 1 {
+    invariant every done in 1..i { passes_near(curve, run[done], tolerance) }
+
     if not (0.0 <= times[i] <= 1.0 and is_within(curve.at(times[i]), run[i], tolerance)) {
       return false
     }
@@ -174,6 +207,8 @@ const max_bulge = 0.25
 // Checks that the curve doesn't swing out between one sample and the next. A curve lies inside the
 // hull of its four points, and each section's ends are already known to be near their samples.
 fn stays_on_path(curve: Cubic, run: [Point], times: [F64], tolerance: F64) -> Bool {
+  require times.size == run.size
+
   for i in 1..run.size {
     (from, to) = (run[i - 1], run[i])
     room = tolerance + max_bulge * distance(from, to)

@@ -3,6 +3,7 @@
 import ./geometry { Cubic, Point, distance }
 import ./knots { Knot }
 import ./one_curve
+import ./promises { is_faithful, is_unbroken, spans, stands_for, starts_at, ends_at }
 
 // A curve, and the samples that it stands for. Those run from `first` to `last`, inclusive.
 // If it ends at a corner, the curve ends exactly on sample `last`. Otherwise it turns smoothly into
@@ -30,6 +31,9 @@ const max_uneven_depth = 24
 // Returns the pieces from one knot to another, which turn smoothly into each other.
 pub fn between(samples: [Point], start: Knot, end: Knot, tolerance: F64) -> List<Piece> {
   require start.sample < end.sample < samples.size
+  proved require stands_for(start, samples, tolerance) and stands_for(end, samples, tolerance)
+
+  claim spans(result, samples, start, end, tolerance)
 
   merged(samples, split(samples, start, end, tolerance, 0), start, end, tolerance)
 }
@@ -43,8 +47,20 @@ fn merged(
   end: Knot,
   tolerance: F64,
 ) -> List<Piece> {
+  proved require spans(pieces, samples, start, end, tolerance)
+
+  claim spans(result, samples, start, end, tolerance)
+
   var done = List<Piece>(), current = pieces[0], from = start
   for i in 1..pieces.size {
+    invariant starts_at(current, from) and is_faithful(current, samples, tolerance)
+    invariant ends_at(current, knot_after(pieces[i - 1]))
+    invariant if done.is_empty() {
+      starts_at(current, start)
+    } else {
+      spans(done, samples, start, from, tolerance)
+    }
+
     to = if i == pieces.size - 1 { end } else { knot_after(pieces[i]) }
     if one_curve.attempt(samples[from.sample..=to.sample], from, to, tolerance) is :fits(curve) {
       current = Piece { ..pieces[i], curve, first: from.sample }
@@ -58,6 +74,14 @@ fn merged(
 }
 
 fn split(samples: [Point], start: Knot, end: Knot, tolerance: F64, depth: Size) -> List<Piece> {
+  require start.sample < end.sample < samples.size
+  proved require stands_for(start, samples, tolerance) and stands_for(end, samples, tolerance)
+
+  claim spans(result, samples, start, end, tolerance)
+  claim terminates
+
+  decreases end.sample - start.sample
+
   (first, last) = (start.sample, end.sample)
   if last == first + 1 {
     curve = one_curve.bridge(start, end, distance(samples[first], samples[last]), tolerance)
@@ -69,6 +93,8 @@ fn split(samples: [Point], start: Knot, end: Knot, tolerance: F64, depth: Size) 
     :misses(worst) => {
       sample = first + if depth < max_uneven_depth { worst } else { (last - first) / 2 }
       join = knots.smooth(samples, first, sample, last, tolerance)
+
+      // allow(deep-input): Past max_uneven_depth each level halves the run, so there are under 80.
       split(samples, start, join, tolerance, depth + 1)
         + split(samples, join, end, tolerance, depth + 1)
     }

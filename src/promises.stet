@@ -1,0 +1,104 @@
+// The terms that the package's claims are stated in. None of this runs.
+
+import ./geometry { Cubic, Point, is_within }
+import ./knots { Knot }
+import ./pieces { Piece }
+
+pub spec fn is_near(a: Point, b: Point, tolerance: F64) -> Bool {
+  identical(a, b) or is_within(a, b, tolerance)
+}
+
+pub spec fn passes_near(curve: Cubic, sample: Point, tolerance: F64) -> Bool {
+  any t: F64 {
+    0.0 <= t <= 1.0 and is_within(curve.at(t), sample, tolerance)
+  }
+}
+
+// A knot may stand in for its sample, and a corner has to be exactly on it.
+pub spec fn stands_for(knot: Knot, samples: [Point], tolerance: F64) -> Bool {
+  knot.sample < samples.size
+    and is_near(knot.point, samples[knot.sample], tolerance)
+    and if knot.is_corner { identical(knot.point, samples[knot.sample]) }
+}
+
+// Every sample in the piece's range is within the tolerance of its curve.
+pub spec fn is_faithful(piece: Piece, samples: [Point], tolerance: F64) -> Bool {
+  piece.first < piece.last < samples.size
+    and is_near(piece.curve.start, samples[piece.first], tolerance)
+    and is_near(piece.curve.end, samples[piece.last], tolerance)
+    and (if piece.ends_at_corner { identical(piece.curve.end, samples[piece.last]) })
+    and every i in piece.first + 1..piece.last { passes_near(piece.curve, samples[i], tolerance) }
+}
+
+// Each piece begins at the sample and the point where the one before it ended.
+pub spec fn is_unbroken(pieces: [Piece]) -> Bool {
+  every i in 1..pieces.size {
+    pieces[i].first == pieces[i - 1].last
+      and identical(pieces[i].curve.start, pieces[i - 1].curve.end)
+  }
+}
+
+pub spec fn starts_at(piece: Piece, knot: Knot) -> Bool {
+  piece.first == knot.sample and identical(piece.curve.start, knot.point)
+}
+
+pub spec fn ends_at(piece: Piece, knot: Knot) -> Bool {
+  piece.last == knot.sample
+    and identical(piece.curve.end, knot.point)
+    and piece.ends_at_corner == knot.is_corner
+}
+
+// The pieces lead faithfully from one knot to the other.
+pub spec fn spans(
+  pieces: [Piece],
+  samples: [Point],
+  start: Knot,
+  end: Knot,
+  tolerance: F64,
+) -> Bool {
+  pieces.size > 0
+    and starts_at(pieces[0], start)
+    and ends_at(pieces[pieces.size - 1], end)
+    and is_unbroken(pieces)
+    and every piece in pieces {
+      is_faithful(piece, samples, tolerance)
+        and start.sample <= piece.first
+        and piece.last <= end.sample
+    }
+}
+
+// The pieces stand faithfully for the stroke from its first sample, as far as they go.
+pub spec fn begins_stroke(pieces: [Piece], samples: [Point], tolerance: F64) -> Bool {
+  (if pieces.size > 0 { pieces[0].first == 0 })
+    and is_unbroken(pieces)
+    and every piece in pieces { is_faithful(piece, samples, tolerance) }
+}
+
+// Returns the last sample that the pieces stand for, or 0 if there are none.
+pub spec fn extent(pieces: [Piece]) -> Int {
+  if pieces.size == 0 { 0 } else { pieces[pieces.size - 1].last }
+}
+
+// The pieces stand faithfully for the whole stroke.
+pub spec fn replaces(pieces: [Piece], samples: [Point], tolerance: F64) -> Bool {
+  if samples.size == 1 {
+    pieces.size == 1
+      and pieces[0].first == 0
+      and pieces[0].last == 0
+      and identical(pieces[0].curve.start, samples[0])
+  } else {
+    begins_stroke(pieces, samples, tolerance) and extent(pieces) == max(samples.size - 1, 0)
+  }
+}
+
+// A piece ends at each of the corners. If it's faithful, it ends exactly on that sample.
+pub spec fn keeps_corners(pieces: [Piece], corners: [Size]) -> Bool {
+  every corner in corners {
+    any piece in pieces { piece.last == corner and piece.ends_at_corner }
+  }
+}
+
+// The knot is where the pieces leave off.
+pub spec fn resumes(pieces: [Piece], knot: Knot) -> Bool {
+  if pieces.size == 0 { knot.sample == 0 } else { ends_at(pieces[pieces.size - 1], knot) }
+}
