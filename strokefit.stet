@@ -2,6 +2,8 @@
 
 pub module
 
+must only panic explicitly
+
 import ./src/corners { Finder }
 import ./src/geometry
 import ./src/knots { Knot }
@@ -41,6 +43,12 @@ pub data Options {
   corner_reach: F64 = 4.0,
 }
 
+pub spec fn are_valid(tolerance: F64, options: Options) -> Bool {
+  0.0 < tolerance < F64.infinity()
+    and 0.0 < options.corner_reach < F64.infinity()
+    and if options.corner_angle is some(angle) { 0.0 < angle <= 180.0 }
+}
+
 // Fits one stroke while it's being drawn.
 pub type Fitter {
   pub readonly tolerance: F64,
@@ -70,6 +78,7 @@ pub type Fitter {
 
 // `tolerance` is how far a sample may be from its curve, in the same units as the points.
 pub fn Fitter.new(tolerance: F64, options: Options = Options {}) -> Fitter fails Problem {
+  claim succeeds == are_valid(tolerance, options)
   claim if succeeds {
     identical(result.tolerance, tolerance) and result.samples.is_empty()
   }
@@ -156,17 +165,22 @@ pub fn Fitter.pieces(self) -> List<Piece> {
 
 // Returns the knot where the settled pieces end.
 fn anchor(samples: [Point], settled: [Piece]) -> Knot {
+  require samples.size > 0
+
   if settled.last() is some(piece) { pieces.knot_after(piece) } else { knots.pinned(samples, 0) }
 }
 
 // Fits a whole stroke, and gives the same pieces as adding its points to a Fitter.
 pub fn fit(points: [Point], tolerance: F64, options: Options = Options {}) -> List<Piece>
     fails Problem {
+  claim succeeds == (are_valid(tolerance, options) and points.all(point => point.is_finite()))
   claim if succeeds { replaces(result, points, tolerance) }
+  claim terminates
 
   var fitter = Fitter.new(tolerance, options)
   for at, point in points {
     invariant identical(fitter.samples, points[..at]) and identical(fitter.tolerance, tolerance)
+    invariant every added in points[..at] { added.is_finite() }
 
     _ = fitter.add(point)
   }

@@ -50,6 +50,8 @@ pub fn Finder.decided(self) -> Size { max(@marks[0], @found.last() else 0) }
 
 // Returns the further corners that there would be if the stroke ended here.
 pub fn Finder.at_end(self, samples: [Point]) -> List<Size> {
+  proved require samples.size > 0 and @is_within_first(samples.size)
+
   claim every corner in result { @decided() < corner < samples.size - 1 }
   claim every i in 1..result.size { result[i - 1] < result[i] }
 
@@ -58,7 +60,7 @@ pub fn Finder.at_end(self, samples: [Point]) -> List<Size> {
 
   // The last two marks haven't been looked around yet. The end stands in for the marks after them.
   for _ in 0..2 {
-    invariant previous >= @decided()
+    invariant previous >= @decided() and marks[3] < samples.size
     invariant every corner in corners { @decided() < corner <= previous and corner < newest }
     invariant every i in 1..corners.size { corners[i - 1] < corners[i] }
 
@@ -78,6 +80,8 @@ fn pushed(marks: Marks, mark: Size) -> Marks { [marks[1], marks[2], marks[3], ma
 // Looks for a corner around marks[2]. An arm can't pass the previous corner, which keeps one bend
 // from being found twice.
 fn corner_near(samples: [Point], marks: Marks, newest: Size, previous: Size, rule: Rule) -> Size? {
+  require marks[3] < samples.size, newest < samples.size
+
   claim if result is some(corner) { max(marks[0], previous) < corner < newest }
 
   angle = try rule.angle
@@ -92,6 +96,8 @@ fn corner_near(samples: [Point], marks: Marks, newest: Size, previous: Size, rul
 }
 
 fn arm_before(samples: [Point], from: Size, limit: Size, reach: F64) -> Size? {
+  require from < samples.size
+
   claim if result is some(end) { limit <= end < from }
 
   for i in reverse limit..from {
@@ -102,6 +108,8 @@ fn arm_before(samples: [Point], from: Size, limit: Size, reach: F64) -> Size? {
 }
 
 fn arm_after(samples: [Point], from: Size, limit: Size, reach: F64) -> Size? {
+  require limit < samples.size
+
   claim if result is some(end) { from < end <= limit }
 
   for i in from + 1..=limit {
@@ -114,6 +122,8 @@ fn arm_after(samples: [Point], from: Size, limit: Size, reach: F64) -> Size? {
 // Returns the sample between two others that's the longest detour. Unlike the distance from their
 // chord, that also finds the tip of a stroke that doubles back on itself.
 fn tip(samples: [Point], from: Size, to: Size) -> Size? {
+  require to < samples.size
+
   claim if result is some(sample) { from < sample < to }
 
   if to - from < 2 { return none }

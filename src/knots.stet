@@ -19,10 +19,14 @@ pub data Knot { sample: Size, point: Point, direction: Point?, is_corner: Bool =
 
 // Returns a knot that's exactly on a sample, and leaves the direction free.
 pub fn pinned(samples: [Point], sample: Size) -> Knot {
+  require sample < samples.size
+
   Knot { sample, point: samples[sample], direction: none }
 }
 
 pub fn corner(samples: [Point], sample: Size) -> Knot {
+  require sample < samples.size
+
   Knot { ..pinned(samples, sample), is_corner: true }
 }
 
@@ -62,6 +66,8 @@ pub fn smooth(samples: [Point], first: Size, sample: Size, last: Size, tolerance
 // Returns a knot for the end of a run that's still growing. It sheds its noise as a smooth join
 // does, but leaves the direction free.
 pub fn loose(samples: [Point], first: Size, sample: Size, tolerance: F64) -> Knot {
+  require first < sample < samples.size - 1
+
   claim result.sample == sample and not result.is_corner and stands_for(result, samples, tolerance)
 
   Knot { ..smooth(samples, first, sample, samples.size - 1, tolerance), direction: none }

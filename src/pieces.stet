@@ -35,7 +35,7 @@ pub fn between(samples: [Point], start: Knot, end: Knot, tolerance: F64) -> List
 
   claim spans(result, samples, start, end, tolerance)
 
-  merged(samples, split(samples, start, end, tolerance, 0), start, end, tolerance)
+  merged(samples, split(samples, start, end, tolerance, max_uneven_depth), start, end, tolerance)
 }
 
 // Joins neighbors that one curve can replace. An early split often turns out not to be needed once
@@ -73,7 +73,13 @@ fn merged(
   done + [current]
 }
 
-fn split(samples: [Point], start: Knot, end: Knot, tolerance: F64, depth: Size) -> List<Piece> {
+fn split(
+  samples: [Point],
+  start: Knot,
+  end: Knot,
+  tolerance: F64,
+  uneven_left: Size,
+) -> List<Piece> {
   require start.sample < end.sample < samples.size
   proved require stands_for(start, samples, tolerance) and stands_for(end, samples, tolerance)
 
@@ -91,12 +97,13 @@ fn split(samples: [Point], start: Knot, end: Knot, tolerance: F64, depth: Size) 
   match one_curve.attempt(samples[first..=last], start, end, tolerance) {
     :fits(curve) => [Piece { curve, first, last, ends_at_corner: end.is_corner }]
     :misses(worst) => {
-      sample = first + if depth < max_uneven_depth { worst } else { (last - first) / 2 }
+      sample = first + if uneven_left > 0 { worst } else { (last - first) / 2 }
       join = knots.smooth(samples, first, sample, last, tolerance)
 
+      left = max(uneven_left - 1, 0)
+
       // allow(deep-input): Past max_uneven_depth each level halves the run, so there are under 80.
-      split(samples, start, join, tolerance, depth + 1)
-        + split(samples, join, end, tolerance, depth + 1)
+      split(samples, start, join, tolerance, left) + split(samples, join, end, tolerance, left)
     }
   }
 }
