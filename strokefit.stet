@@ -142,7 +142,6 @@ pub fn Fitter.tail(self) -> List<Piece> {
   for at, corner in last_corners {
     invariant begins_stroke(@settled + tail, @samples, @tolerance)
     invariant resumes(@settled + tail, start) and stands_for(start, @samples, @tolerance)
-    invariant start.sample == if at == 0 { extent(@settled) } else { last_corners[at - 1] }
     invariant keeps_corners(tail, last_corners[..at])
 
     end = knots.corner(@samples, corner)

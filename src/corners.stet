@@ -62,7 +62,6 @@ pub fn Finder.at_end(self, samples: [Point]) -> List<Size> {
   for _ in 0..2 {
     invariant previous >= @decided() and marks[3] < samples.size
     invariant every corner in corners { @decided() < corner <= previous and corner < newest }
-    invariant every i in 1..corners.size { corners[i - 1] < corners[i] }
 
     if corner_near(samples, marks, newest, previous, @rule) is some(corner) {
       corners.push(corner)

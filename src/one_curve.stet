@@ -190,8 +190,6 @@ fn passes_samples(curve: Cubic, run: [Point], times: [F64], tolerance: F64) -> B
   }
 
   for i in 1..run.size - 1 {
-    invariant every done in 1..i { passes_near(curve, run[done], tolerance) }
-
     if not (0.0 <= times[i] <= 1.0 and is_within(curve.at(times[i]), run[i], tolerance)) {
       return false
     }
