@@ -76,15 +76,15 @@ pub fn Finder.at_end(self, samples: [Point]) -> List<Size> {
 
 fn pushed(marks: Marks, mark: Size) -> Marks { [marks[1], marks[2], marks[3], mark] }
 
-// Looks for a corner around marks[2]. An arm can't pass the previous corner, which keeps one bend
-// from being found twice.
+// Looks for a corner around marks[2]. Nothing before the previous corner is looked at, so that
+// it isn't found twice, and doesn't hide a gentler corner just after it.
 fn corner_near(samples: [Point], marks: Marks, newest: Size, previous: Size, rule: Rule) -> Size? {
   require marks[3] < samples.size, newest < samples.size
 
   claim if result is some(corner) { max(marks[0], previous) < corner < newest }
 
   angle = try rule.angle
-  middle = try tip(samples, marks[1], marks[3])
+  middle = try tip(samples, max(marks[1], previous), marks[3])
   back = try arm_before(samples, middle, max(marks[0], previous), rule.reach)
   ahead = try arm_after(samples, middle, newest, rule.reach)
   if turn(samples[back], samples[middle], samples[ahead]) >= angle {

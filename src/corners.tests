@@ -53,3 +53,29 @@ test "a hook that's shorter than the reach isn't a corner" {
   hooked = polyline([vec2(0.0, 3.0), vec2(0.0, 0.0), vec2(50.0, 0.0), vec2(50.0, 3.0)], 20)
   expect corners_of(hooked).is_empty()
 }
+
+type SharpTurn = Int where 61 <= it <= 180
+type LegLength = Int where 9 <= it <= 60
+type LegSteps = Int where 1 <= it <= 40
+data Leg { turn: SharpTurn, is_left: Bool, length: LegLength, steps: LegSteps }
+
+test "every vertex is found, though the pen changes speed at each" (legs: List<Leg>) {
+  var samples: List<Point> = [vec2(-20.0, 0.0), vec2(0.0, 0.0)]
+  var heading = 0.0
+  var vertices = List<Size>()
+  for leg in legs {
+    heading += F64(if leg.is_left { leg.turn } else { -leg.turn }).to_radians()
+    vertex = samples[samples.size - 1]
+    vertices.push(samples.size - 1)
+    end = vertex + vec2(heading.cos(), heading.sin()) * F64(leg.length)
+    samples.extend(polyline([vertex, end], leg.steps)[1..])
+  }
+
+  expect corners_of(samples) == vertices
+}
+
+test "a corner doesn't hide one that's a single leap after it" {
+  approach = polyline([vec2(0.0, 0.0), vec2(11.0, 0.0)], 8)
+  samples = approach + polyline([vec2(13.3, 8.7), vec2(6.8, 15.0)], 2)
+  expect corners_of(samples) == [8, 9]
+}

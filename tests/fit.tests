@@ -1,4 +1,4 @@
-import strokefit { Options, Piece, fit }
+import strokefit { Options, Piece, Problem, fit }
 import ./rules
 import ./strokes { Gestures, Jitter, circle, jittered, point, polyline, scribble, traced, waves }
 
@@ -103,4 +103,16 @@ test "bad options are refused" {
   expect fit([], 1.0, Options {
     corner_reach: each(0.0, -1.0, F64.nan(), F64.infinity()),
   }) fails :bad_corner_reach
+}
+
+test "the steps of a traced bitmap aren't corners" {
+  samples = circle(500, 60.0).map(sample => point(sample.x.round(), sample.y.round()))
+  pieces = fit(samples, 1.0)
+  rules.expect_all(samples, pieces, 1.0)
+  expect corners_of(pieces).is_empty() and pieces.size <= 6
+}
+
+test "a problem says what's wrong" {
+  expect "{Problem.bad_tolerance}" == "the tolerance has to be a finite number above 0"
+  expect "{Problem.not_finite(3)}" == "point 3 has a coordinate that isn't finite"
 }
