@@ -12,3 +12,15 @@
 5. The line has no gaps, and no kinks except at corners.
 6. A curve doesn't swing out to where my pen never went.
 7. A point that's refused leaves my stroke as it was.
+
+## Other rules
+- An empty stroke has no pieces. A single sample is one piece, a dot whose range is 0 to 0. Every other piece spans at least two samples.
+- Repeated points are kept, and each has its own index.
+- At a smooth join, the curves may meet up to 0.8 tolerances off their shared sample, to shed its noise.
+- A stroke that returns to its start isn't treated as closed, so its ends are neither a corner nor a smooth join.
+- A round bend whose radius is less than about the corner reach counts as a corner. A turn that's within the reach of either end of the stroke, or of the previous corner, doesn't.
+- A corner in the tail is provisional, like the rest of the tail. It settles once the pen has gone about three reaches past it.
+- A smooth run keeps at least its last two pieces provisional, so a straight line or a resting pen settles nothing until it's followed by more. After a long unsettled run, settling can lag by a quarter of that run's samples.
+- A Fitter keeps all of its samples, and there's no limit on their number.
+- If the tolerance is lost in the coordinates' rounding (under about 4e-15 of them), each pair of neighboring samples gets its own curve.
+- Distances above about 1e150 or below about 1e-150 can't be squared. Rules 1 to 4 and 7 still hold there, but corners may be missed, joins may kink, and there may be a curve for each sample.
