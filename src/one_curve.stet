@@ -57,6 +57,7 @@ pub fn attempt(run: [Point], start: Knot, end: Knot, tolerance: F64) -> Attempt 
     curve = improved(curve, run, times, start.direction, end.direction, weight)
     curve = with_forward_handles(curve, start.direction, end.direction, shortest)
     for i in 1..run.size - 1 { times[i] = newton_step(curve, run[i], times[i]) }
+    put_in_order(edit times)
 
     if passes_samples(curve, run, times, tolerance)
         and stays_on_path(curve, run, times, tolerance) {
@@ -166,6 +167,22 @@ fn newton_step(curve: Cubic, sample: Point, t: F64) -> F64 {
 
   // Otherwise the step would head for the furthest point, and not the nearest.
   if bend > 0.0 { (t - offset.dot(velocity) / bend).clamp(0.0, 1.0) } else { t }
+}
+
+// Newton steps move each time on its own, so a later sample can come to be matched with an earlier
+// point. Times that are out of order meet halfway. Jitter loses little by that, but where the pen
+// really went back and the curve doesn't, it shows as an error.
+fn put_in_order(edit times: [F64]) {
+  var earliest_ahead = copy times
+  for i in reverse 1..times.size {
+    earliest_ahead[i - 1] = min(earliest_ahead[i - 1], earliest_ahead[i])
+  }
+
+  var latest = 0.0
+  for i in 0..times.size {
+    latest = max(latest, times[i])
+    times[i] = (latest + earliest_ahead[i]) / 2.0
+  }
 }
 
 fn worst_sample(curve: Cubic, run: [Point], times: [F64]) -> (Size, F64) {

@@ -43,3 +43,9 @@ test "a curve that passes the samples but swings out between them is rejected" {
   expect passes_samples(wave, run, [0.0, 0.5, 1.0], 0.1)
   expect not stays_on_path(wave, run, [0.0, 0.5, 1.0], 0.1)
 }
+
+test "times that are out of order meet halfway, and the rest stay put" {
+  var times = [0.0, 0.125, 0.75, 0.625, 0.25, 0.875, 1.0]
+  put_in_order(edit times)
+  expect times == [0.0, 0.125, 0.5, 0.5, 0.5, 0.875, 1.0]
+}

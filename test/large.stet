@@ -28,4 +28,8 @@ fn main() {
   })
 
   check("a tight orbit", count / 10, i => Point { x: (i / 10.0).cos(), y: (i / 10.0).sin() } * 1.9)
+  check("a line with a stutter", count / 5, i => Point {
+    x: i / 10.0 + 2.0 * (i / 4.0).sin(),
+    y: 0.0,
+  })
 }

@@ -64,16 +64,83 @@ pub fn expect_close(samples: [Point], pieces: [Piece], tolerance: F64) {
   }
 }
 
-fn expect_no_swings(samples: [Point], pieces: [Piece], tolerance: F64) {
-  for piece in pieces.filter(each_piece => each_piece.first < each_piece.last) {
-    segment_starts = List.filled_by(piece.last - piece.first, i => piece.first + i)
-    for step in 0..=16 {
-      point = point_on(piece.curve, F64(step) / 16.0)
-      expect segment_starts.any(i => {
-        (a, b) = (samples[i], samples[i + 1])
-        gap_to_segment(point, a, b) <= (tolerance + gap(a, b) / 4.0) * (1.0 + 1e-9)
-      })
+// A range of a curve's `t`.
+data Stretch { from: F64, to: F64 }
+
+// Our rounding differs from the package's, so a radius grows by this factor, up to four times.
+const leeway = 1.0 + 2e-10
+
+fn halves(curve: Cubic) -> (Cubic, Cubic) {
+  early = blend(curve.start, curve.control1, 0.5)
+  middle = blend(curve.control1, curve.control2, 0.5)
+  late = blend(curve.control2, curve.end, 0.5)
+  (before, after) = (blend(early, middle, 0.5), blend(middle, late, 0.5))
+  cut = blend(before, after, 0.5)
+  (
+    Cubic { start: curve.start, control1: early, control2: before, end: cut },
+    Cubic { start: cut, control1: after, control2: late, end: curve.end },
+  )
+}
+
+// Returns the stretches of the curve that are within `radius` of the segment from `a` to `b`, in
+// order. It halves the curve until the hull of each part is plainly inside or plainly outside.
+fn stretches_near(curve: Cubic, a: Point, b: Point, radius: F64) -> List<Stretch> {
+  // Between these two, either answer will do, so the halving comes to an end.
+  (inner, outer) = (radius * leeway, radius * leeway * leeway)
+  var found = List<Stretch>()
+  var parts: List<(Cubic, F64, F64)> = [(curve, 0.0, 1.0)]
+  while parts.pop() is some((part, from, to)) {
+    others = [part.control1, part.control2, part.end]
+    away = gap_to_segment(part.start, a, b)
+    if away > inner and others.all(point => gap(point, part.start) < away - inner) { continue }
+
+    if away <= outer and others.all(point => gap_to_segment(point, a, b) <= outer) {
+      if found.last()?.to == from {
+        found[found.size - 1].to = to
+      } else {
+        found.push(Stretch { from, to })
+      }
+    } else if away.is_finite() and to - from > 1e-15 {
+      (early, late) = halves(part)
+      parts.push((late, (from + to) / 2.0, to))
+      parts.push((early, from, (from + to) / 2.0))
     }
+  }
+
+  found
+}
+
+// Says whether one trip along the whole curve, never backward, can meet each sample in turn, and
+// stay near the segment from each sample to the next on the way between them.
+pub fn follows(curve: Cubic, run: [Point], tolerance: F64) -> Bool {
+  if gap(curve.start, run[0]) > tolerance * leeway { return false }
+
+  // The earliest `t` of each pass by the latest sample that such a trip could have come to.
+  var reached: List<F64> = [0.0]
+  for i in 1..run.size {
+    (a, b) = (run[i - 1], run[i])
+    var passes = stretches_near(curve, b, b, tolerance)
+    if i == run.size - 1 {
+      passes = passes.filter(pass => pass.to == 1.0).map(_ => Stretch { from: 1.0, to: 1.0 })
+    }
+
+    var next = List<F64>()
+    for lane in stretches_near(curve, a, b, (tolerance + gap(a, b) / 4.0) * leeway * leeway) {
+      departure = reached.first_where(t => lane.from <= t <= lane.to) else continue
+      for pass in passes {
+        if departure <= pass.to and pass.from <= lane.to { next.push(max(departure, pass.from)) }
+      }
+    }
+
+    reached = next
+  }
+
+  not reached.is_empty()
+}
+
+pub fn expect_followed(samples: [Point], pieces: [Piece], tolerance: F64) {
+  for piece in pieces {
+    expect follows(piece.curve, samples[piece.first..=piece.last], tolerance)
   }
 }
 
@@ -93,6 +160,6 @@ fn expect_clean_joins(samples: [Point], pieces: [Piece]) {
 pub fn expect_all(samples: [Point], pieces: [Piece], tolerance: F64) {
   expect_covered(samples, pieces)
   expect_close(samples, pieces, tolerance)
-  expect_no_swings(samples, pieces, tolerance)
+  expect_followed(samples, pieces, tolerance)
   expect_clean_joins(samples, pieces)
 }
