@@ -14,11 +14,11 @@ pub spec fn passes_near(curve: Cubic, sample: Point, tolerance: F64) -> Bool {
   }
 }
 
-// A knot may stand in for its sample, and a corner has to be exactly on it.
+// A knot may stand in for its sample, and a corner or the stroke's start has to be exactly on it.
 pub spec fn stands_for(knot: Knot, samples: [Point], tolerance: F64) -> Bool {
   knot.sample < samples.size
     and is_near(knot.point, samples[knot.sample], tolerance)
-    and if knot.is_corner { identical(knot.point, samples[knot.sample]) }
+    and if knot.is_corner or knot.sample == 0 { identical(knot.point, samples[knot.sample]) }
 }
 
 // Every sample in the piece's range is within the tolerance of its curve.
@@ -67,9 +67,11 @@ pub spec fn spans(
     }
 }
 
-// The pieces stand faithfully for the stroke from its first sample, as far as they go.
+// The pieces stand faithfully for the stroke from exactly its first sample, as far as they go.
 pub spec fn begins_stroke(pieces: [Piece], samples: [Point], tolerance: F64) -> Bool {
-  (if pieces.size > 0 { pieces[0].first == 0 })
+  (if pieces.size > 0 {
+    samples.size > 0 and pieces[0].first == 0 and identical(pieces[0].curve.start, samples[0])
+  })
     and is_unbroken(pieces)
     and every piece in pieces { is_faithful(piece, samples, tolerance) }
 }
@@ -79,16 +81,27 @@ pub spec fn extent(pieces: [Piece]) -> Int {
   if pieces.size == 0 { 0 } else { pieces[pieces.size - 1].last }
 }
 
-// The pieces stand faithfully for the whole stroke.
+// The pieces stand faithfully for the whole stroke, and end exactly on its last sample.
 pub spec fn replaces(pieces: [Piece], samples: [Point], tolerance: F64) -> Bool {
   if samples.size == 1 {
     pieces.size == 1
       and pieces[0].first == 0
       and pieces[0].last == 0
-      and identical(pieces[0].curve.start, samples[0])
+      and is_dot(pieces[0].curve, samples[0])
   } else {
-    begins_stroke(pieces, samples, tolerance) and extent(pieces) == max(samples.size - 1, 0)
+    begins_stroke(pieces, samples, tolerance)
+      and extent(pieces) == max(samples.size - 1, 0)
+      and if pieces.size > 0 {
+        identical(pieces[pieces.size - 1].curve.end, samples[samples.size - 1])
+      }
   }
+}
+
+spec fn is_dot(curve: Cubic, point: Point) -> Bool {
+  identical(curve.start, point)
+    and identical(curve.control1, point)
+    and identical(curve.control2, point)
+    and identical(curve.end, point)
 }
 
 // A piece ends at each of the corners. If it's faithful, it ends exactly on that sample.
