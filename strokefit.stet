@@ -9,7 +9,7 @@ import ./src/geometry
 import ./src/knots { Knot }
 import ./src/pieces
 import ./src/promises {
-  begins_stroke, extent, is_faithful, keeps_corners, replaces, resumes, stands_for,
+  begins_stroke, extent, is_faithful, keeps_corners, marks_only, replaces, resumes, stands_for,
 }
 
 pub type Point = geometry.Point
@@ -65,7 +65,7 @@ pub type Fitter {
   next_review: Size = 0,
 }
   claim begins_stroke(@settled, @samples, @tolerance)
-  claim keeps_corners(@settled, @finder.found)
+  claim keeps_corners(@settled, @finder.found) and marks_only(@settled, @finder.found)
 
   // Nothing is settled where a corner could still turn up.
   claim extent(@settled) <= @finder.decided() and @finder.is_within_first(@samples.size)
@@ -76,12 +76,26 @@ pub type Fitter {
     @settled.size >= old @settled.size and identical(@settled[..old @settled.size], old @settled)
   }
 
+  // Nor do the tolerance and the options.
+  claim every pub method {
+    identical(@tolerance, old @tolerance) and identical(@finder.rule, old @finder.rule)
+  }
+
+// Returns the samples at which corners are detected, if the stroke ends here.
+pub spec fn Fitter.detected(self) -> [Size] {
+  if @samples.size > 1 { @finder.found + @finder.at_end(@samples) } else { [] }
+}
+
+pub spec fn Fitter.has_corners_off(self) -> Bool { @finder.rule.angle is none }
+
 // `tolerance` is how far a sample may be from its curve, in the same units as the points.
 pub fn Fitter.new(tolerance: F64, options: Options = Options {}) -> Fitter fails Problem {
   claim succeeds == are_valid(tolerance, options)
   claim if succeeds {
     identical(result.tolerance, tolerance) and result.samples.is_empty()
   }
+
+  claim if succeeds { result.has_corners_off() == (options.corner_angle is none) }
 
   if not (tolerance.is_finite() and tolerance > 0.0) { fail :bad_tolerance }
   if options.corner_angle is some(angle) and not (0.0 < angle <= 180.0) { fail :bad_corner_angle }
@@ -134,6 +148,7 @@ pub fn Fitter.add(edit self, point: Point) -> List<Piece> fails Problem {
 pub fn Fitter.tail(self) -> List<Piece> {
   claim replaces(@settled + result, @samples, @tolerance)
   claim if @samples.size > 1 { keeps_corners(result, @finder.at_end(@samples)) }
+  claim marks_only(result, @detected())
 
   if @samples.size <= 1 { return @samples.map(pieces.dot) }
 
@@ -142,7 +157,7 @@ pub fn Fitter.tail(self) -> List<Piece> {
   for at, corner in last_corners {
     invariant begins_stroke(@settled + tail, @samples, @tolerance)
     invariant resumes(@settled + tail, start) and stands_for(start, @samples, @tolerance)
-    invariant keeps_corners(tail, last_corners[..at])
+    invariant keeps_corners(tail, last_corners[..at]) and marks_only(tail, last_corners)
 
     end = knots.corner(@samples, corner)
     tail.append(pieces.between(@samples, start, end, @tolerance))
@@ -156,8 +171,13 @@ pub fn Fitter.tail(self) -> List<Piece> {
 pub fn Fitter.pieces(self) -> List<Piece> {
   claim replaces(result, @samples, @tolerance)
   claim identical(result[..@settled.size], @settled)
-  claim keeps_corners(result, @finder.found)
-  claim if @samples.size > 1 { keeps_corners(result, @finder.at_end(@samples)) }
+  claim keeps_corners(result, @detected()) and marks_only(result, @detected())
+  claim if @has_corners_off() {
+    every piece in result { not piece.ends_at_corner }
+  }
+
+  // The end of the stroke isn't a corner.
+  claim if result.last() is some(piece) { not piece.ends_at_corner }
 
   @settled + @tail()
 }
@@ -174,12 +194,17 @@ pub fn fit(points: [Point], tolerance: F64, options: Options = Options {}) -> Li
     fails Problem {
   claim succeeds == (are_valid(tolerance, options) and points.all(point => point.is_finite()))
   claim if succeeds { replaces(result, points, tolerance) }
+  claim if succeeds and options.corner_angle is none {
+    every piece in result { not piece.ends_at_corner }
+  }
+
   claim terminates
 
   var fitter = Fitter.new(tolerance, options)
   for at, point in points {
     invariant identical(fitter.samples, points[..at]) and identical(fitter.tolerance, tolerance)
     invariant every added in points[..at] { added.is_finite() }
+    invariant fitter.has_corners_off() == (options.corner_angle is none)
 
     _ = fitter.add(point)
   }

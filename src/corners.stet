@@ -14,9 +14,10 @@ pub data Rule { reach: F64, angle: F64? }
 // The indexes of the last four marks, oldest first.
 type Marks = [Size; 4]
 
-pub type Finder { rule: Rule, marks: Marks, pub readonly found: List<Size> }
+pub type Finder { pub readonly rule: Rule, marks: Marks, pub readonly found: List<Size> }
   claim @marks[0] <= @marks[1] <= @marks[2] <= @marks[3]
   claim every corner in @found { corner < @marks[3] }
+  claim if @rule.angle is none { @found.is_empty() }
 
 // The finder has looked at no more than `count` samples.
 pub spec fn Finder.is_within_first(self, count: Int) -> Bool { @marks[3] == 0 or @marks[3] < count }
@@ -54,6 +55,7 @@ pub fn Finder.at_end(self, samples: [Point]) -> List<Size> {
 
   claim every corner in result { @decided() < corner < samples.size - 1 }
   claim every i in 1..result.size { result[i - 1] < result[i] }
+  claim if @rule.angle is none { result.is_empty() }
 
   newest = samples.size - 1
   var marks = @marks, previous = @decided(), corners = List<Size>()
@@ -82,6 +84,7 @@ fn corner_near(samples: [Point], marks: Marks, newest: Size, previous: Size, rul
   require marks[3] < samples.size, newest < samples.size
 
   claim if result is some(corner) { max(marks[0], previous) < corner < newest }
+  claim if rule.angle is none { result is none }
 
   angle = try rule.angle
   middle = try tip(samples, max(marks[1], previous), marks[3])

@@ -48,7 +48,7 @@ pub spec fn ends_at(piece: Piece, knot: Knot) -> Bool {
     and piece.ends_at_corner == knot.is_corner
 }
 
-// The pieces lead faithfully from one knot to the other.
+// The pieces lead faithfully from one knot to the other, with no corner on the way.
 pub spec fn spans(
   pieces: [Piece],
   samples: [Point],
@@ -64,6 +64,7 @@ pub spec fn spans(
       is_faithful(piece, samples, tolerance)
         and start.sample <= piece.first
         and piece.last <= end.sample
+        and if piece.ends_at_corner { piece.last == end.sample and end.is_corner }
     }
 }
 
@@ -108,6 +109,13 @@ spec fn is_dot(curve: Cubic, point: Point) -> Bool {
 pub spec fn keeps_corners(pieces: [Piece], corners: [Size]) -> Bool {
   every corner in corners {
     any piece in pieces { piece.last == corner and piece.ends_at_corner }
+  }
+}
+
+// No piece is marked as ending at a corner, unless it ends at one of these.
+pub spec fn marks_only(pieces: [Piece], corners: [Size]) -> Bool {
+  every piece in pieces {
+    if piece.ends_at_corner { corners.has(piece.last) }
   }
 }
 
