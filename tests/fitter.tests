@@ -8,7 +8,8 @@ test "after every point, the stroke is covered and what had settled is unchanged
   seed: u8,
 ) {
   samples = scribble(gestures, jitter, seed)
-  var fitter = Fitter.new(1.0), drawn = List<Piece>()
+  options = each(Options {}, Options { corner_angle: none })
+  var fitter = Fitter.new(1.0, options), drawn = List<Piece>()
   for i, sample in samples {
     drawn.append(fitter.add(sample))
     expect fitter.settled == drawn
@@ -18,7 +19,7 @@ test "after every point, the stroke is covered and what had settled is unchanged
   }
 
   expect fitter.samples == samples
-  expect fitter.pieces() == drawn + fitter.tail() and fitter.pieces() == fit(samples, 1.0)
+  expect fitter.pieces() == drawn + fitter.tail() and fitter.pieces() == fit(samples, 1.0, options)
 }
 
 test "a corner shows in the tail first, and soon settles what came before it" {
