@@ -1,6 +1,7 @@
 // Points and cubic Bézier curves.
 
 import vectors { Vec2 }
+import ./promises { is_in_disc, point_on }
 
 pub type Point = Vec2<F64>
 
@@ -8,6 +9,8 @@ pub fn distance(a: Point, b: Point) -> F64 { (a - b).length() }
 
 // Dividing before squaring keeps the answer right for very large and very small numbers.
 pub fn is_within(a: Point, b: Point, radius: F64) -> Bool {
+  claim result == is_in_disc(a, b, radius)
+
   ((a - b) / radius).length_squared() <= 1.0
 }
 
@@ -22,6 +25,8 @@ pub data Cubic { start: Point, control1: Point, control2: Point, end: Point }
 
 // Returns the curve's point at `t`, which runs from 0 at the start to 1 at the end.
 pub fn Cubic.at(self, t: F64) -> Point {
+  claim identical(result, point_on(self, t))
+
   u = 1.0 - t
   @start * (u * u * u)
     + @control1 * (3.0 * u * u * t)

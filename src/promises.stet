@@ -1,16 +1,40 @@
 // The terms that the package's claims are stated in. None of this runs.
+//
+// They call none of the package's code, so that a slip there can't change what's claimed of it.
 
-import ./geometry { Cubic, Point, is_within }
+import ./geometry { Cubic, Point }
 import ./knots { Knot }
 import ./pieces { Piece }
 
+// Returns one coordinate of a cubic Bézier curve, from that coordinate of its four points.
+pub spec fn bezier(a: F64, b: F64, c: F64, d: F64, t: F64) -> F64 {
+  u = 1.0 - t
+  a * (u * u * u) + b * (3.0 * u * u * t) + c * (3.0 * u * t * t) + d * (t * t * t)
+}
+
+pub spec fn point_on(curve: Cubic, t: F64) -> Point {
+  Point {
+    x: bezier(curve.start.x, curve.control1.x, curve.control2.x, curve.end.x, t),
+    y: bezier(curve.start.y, curve.control1.y, curve.control2.y, curve.end.y, t),
+  }
+}
+
+// The vector (x, y) is no longer than the limit.
+pub spec fn is_short(x: F64, y: F64, limit: F64) -> Bool {
+  (x / limit) * (x / limit) + (y / limit) * (y / limit) <= 1.0
+}
+
+pub spec fn is_in_disc(point: Point, center: Point, radius: F64) -> Bool {
+  is_short(point.x - center.x, point.y - center.y, radius)
+}
+
 pub spec fn is_near(a: Point, b: Point, tolerance: F64) -> Bool {
-  identical(a, b) or is_within(a, b, tolerance)
+  identical(a, b) or is_in_disc(a, b, tolerance)
 }
 
 pub spec fn passes_near(curve: Cubic, sample: Point, tolerance: F64) -> Bool {
   any t: F64 {
-    0.0 <= t <= 1.0 and is_within(curve.at(t), sample, tolerance)
+    0.0 <= t <= 1.0 and is_in_disc(point_on(curve, t), sample, tolerance)
   }
 }
 
