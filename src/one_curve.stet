@@ -4,7 +4,7 @@ import vectors { vec2 }
 import ./geometry { Cubic, Point, distance, is_within, nearest_on_segment }
 import ./knots { Knot }
 import ./least_squares { NormalEquations }
-import ./promises { passes_near }
+import ./promises { is_timetable, passes_in_order }
 
 // These only decide how hard we try. A run that we give up on is split.
 const max_rounds = 16
@@ -28,14 +28,14 @@ const resting_handle = 0.1
 // `worst` is the index in the run of the sample that was furthest from the last curve tried.
 pub type Attempt = fits(Cubic) | misses(Size)
 
-// Looks for a curve from `start` to `end` that passes within the tolerance of the samples between.
-// `run` includes the knots' own samples.
+// Looks for a curve from `start` to `end` that passes within the tolerance of the samples between,
+// in order. `run` includes the knots' own samples.
 pub fn attempt(run: [Point], start: Knot, end: Knot, tolerance: F64) -> Attempt {
   require run.size >= 3
 
   claim match result {
-    :fits(curve) => runs_between(curve, start.point, end.point)
-      and every i in 1..run.size - 1 { passes_near(curve, run[i], tolerance) }
+    :fits(curve) =>
+      runs_between(curve, start.point, end.point) and passes_in_order(curve, run, tolerance)
     :misses(worst) => 0 < worst < run.size - 1
   }
 
@@ -202,14 +202,11 @@ fn worst_sample(curve: Cubic, run: [Point], times: [F64]) -> (Size, F64) {
 fn passes_samples(curve: Cubic, run: [Point], times: [F64], tolerance: F64) -> Bool {
   require times.size == run.size
 
-  claim if result {
-    every i in 1..run.size - 1 { passes_near(curve, run[i], tolerance) }
-  }
+  claim result == is_timetable(times, curve, run, tolerance)
 
   for i in 1..run.size - 1 {
-    if not (0.0 <= times[i] <= 1.0 and is_within(curve.at(times[i]), run[i], tolerance)) {
-      return false
-    }
+    if not (0.0 <= times[i - 1] <= times[i] <= 1.0) { return false }
+    if not is_within(curve.at(times[i]), run[i], tolerance) { return false }
   }
 
   true

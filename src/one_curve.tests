@@ -49,3 +49,8 @@ test "times that are out of order meet halfway, and the rest stay put" {
   put_in_order(edit times)
   expect times == [0.0, 0.125, 0.5, 0.5, 0.5, 0.875, 1.0]
 }
+
+test "a curve that passes the samples in the wrong order is rejected" {
+  times = [0.0, 0.7, 0.3, 1.0]
+  expect not passes_samples(wave, times.map(t => wave.at(t)), times, 0.1)
+}

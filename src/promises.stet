@@ -32,10 +32,17 @@ pub spec fn is_near(a: Point, b: Point, tolerance: F64) -> Bool {
   identical(a, b) or is_in_disc(a, b, tolerance)
 }
 
-pub spec fn passes_near(curve: Cubic, sample: Point, tolerance: F64) -> Bool {
-  any t: F64 {
-    0.0 <= t <= 1.0 and is_in_disc(point_on(curve, t), sample, tolerance)
+// Each sample between the run's ends is near the curve's point at its time, and time never runs
+// backward.
+pub spec fn is_timetable(times: [F64], curve: Cubic, run: [Point], tolerance: F64) -> Bool {
+  times.size == run.size and every i in 1..run.size - 1 {
+    0.0 <= times[i - 1] <= times[i] <= 1.0
+      and is_in_disc(point_on(curve, times[i]), run[i], tolerance)
   }
+}
+
+pub spec fn passes_in_order(curve: Cubic, run: [Point], tolerance: F64) -> Bool {
+  run.size <= 2 or any times: List<F64> { is_timetable(times, curve, run, tolerance) }
 }
 
 // A knot may stand in for its sample, and a corner or the stroke's start has to be exactly on it.
@@ -45,13 +52,14 @@ pub spec fn stands_for(knot: Knot, samples: [Point], tolerance: F64) -> Bool {
     and if knot.is_corner or knot.sample == 0 { identical(knot.point, samples[knot.sample]) }
 }
 
-// Every sample in the piece's range is within the tolerance of its curve.
+// Every sample in the piece's range is within the tolerance of its curve, which meets them in
+// order.
 pub spec fn is_faithful(piece: Piece, samples: [Point], tolerance: F64) -> Bool {
   piece.first < piece.last < samples.size
     and is_near(piece.curve.start, samples[piece.first], tolerance)
     and is_near(piece.curve.end, samples[piece.last], tolerance)
     and (if piece.ends_at_corner { identical(piece.curve.end, samples[piece.last]) })
-    and every i in piece.first + 1..piece.last { passes_near(piece.curve, samples[i], tolerance) }
+    and passes_in_order(piece.curve, samples[piece.first..=piece.last], tolerance)
 }
 
 // Each piece begins at the sample and the point where the one before it ended.
