@@ -36,6 +36,14 @@ pub proof fn bezier_is_de_casteljau(a: F64, b: F64, c: F64, d: F64, t: F64, scal
   claim (bezier(a, b, c, d, t) - de_casteljau(a, b, c, d, t)).abs() <= scale * 1e-13
 }
 
+// A piece's first and last samples are measured against its `start` and `end`, which are on the
+// curve.
+pub proof fn bezier_meets_its_ends(a: F64, b: F64, c: F64, d: F64) {
+  require a.is_finite(), b.is_finite(), c.is_finite(), d.is_finite()
+
+  claim bezier(a, b, c, d, 0.0) == a and bezier(a, b, c, d, 1.0) == d
+}
+
 // A point that's too far away never passes for a near one, nor a near one for a far one.
 pub proof fn is_short_follows_pythagoras(x: F64, y: F64, limit: F64) {
   require x.abs() <= 2e12, y.abs() <= 2e12, 1e-12 <= limit <= 1e12

@@ -9,7 +9,8 @@ import ./src/geometry
 import ./src/knots { Knot }
 import ./src/pieces
 import ./src/promises {
-  begins_stroke, extent, is_faithful, keeps_corners, marks_only, replaces, resumes, stands_for,
+  are_finite, begins_stroke, extent, is_faithful, keeps_corners, marks_only, replaces, resumes,
+  stands_for,
 }
 
 pub type Point = geometry.Point
@@ -64,7 +65,7 @@ pub type Fitter {
   // We next look for finished pieces when the corners have been decided up to this sample.
   next_review: Size = 0,
 }
-  claim begins_stroke(@settled, @samples, @tolerance)
+  claim are_finite(@samples) and begins_stroke(@settled, @samples, @tolerance)
   claim keeps_corners(@settled, @finder.found) and marks_only(@settled, @finder.found)
 
   // Nothing is settled where a corner could still turn up.

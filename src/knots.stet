@@ -3,7 +3,7 @@
 import vectors { vec2 }
 import ./geometry { Point, distance, is_within }
 import ./least_squares { NormalEquations }
-import ./promises { is_near, stands_for }
+import ./promises { are_finite, is_near, stands_for }
 
 // A join's direction is read from this share of its shorter side. A long curve needs a long look,
 // since a small error in its direction carries it far from the samples.
@@ -36,6 +36,7 @@ pub fn corner(samples: [Point], sample: Size) -> Knot {
 // parabola that's fitted to the samples around it, and not on the sample itself.
 pub fn smooth(samples: [Point], first: Size, sample: Size, last: Size, tolerance: F64) -> Knot {
   require first < sample < last < samples.size
+  proved require are_finite(samples)
 
   claim result.sample == sample and not result.is_corner and stands_for(result, samples, tolerance)
 
@@ -67,6 +68,7 @@ pub fn smooth(samples: [Point], first: Size, sample: Size, last: Size, tolerance
 // does, but leaves the direction free.
 pub fn loose(samples: [Point], first: Size, sample: Size, tolerance: F64) -> Knot {
   require first < sample < samples.size - 1
+  proved require are_finite(samples)
 
   claim result.sample == sample and not result.is_corner and stands_for(result, samples, tolerance)
 
@@ -75,6 +77,7 @@ pub fn loose(samples: [Point], first: Size, sample: Size, tolerance: F64) -> Kno
 
 fn shifted(sample: Point, shift: Point, tolerance: F64) -> Point {
   claim is_near(result, sample, tolerance)
+  claim if sample.is_finite() { result.is_finite() }
 
   moved = sample + shift * min(1.0, max_shift * tolerance / shift.length())
 

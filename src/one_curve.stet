@@ -4,7 +4,7 @@ import vectors { vec2 }
 import ./geometry { Cubic, Point, distance, is_within, nearest_on_segment }
 import ./knots { Knot }
 import ./least_squares { NormalEquations }
-import ./promises { is_timetable, passes_in_order }
+import ./promises { is_finite, is_timetable, passes_in_order }
 
 // These only decide how hard we try. A run that we give up on is split.
 const max_rounds = 16
@@ -34,8 +34,9 @@ pub fn attempt(run: [Point], start: Knot, end: Knot, tolerance: F64) -> Attempt 
   require run.size >= 3
 
   claim match result {
-    :fits(curve) =>
-      runs_between(curve, start.point, end.point) and passes_in_order(curve, run, tolerance)
+    :fits(curve) => runs_between(curve, start.point, end.point)
+      and is_finite(curve)
+      and passes_in_order(curve, run, tolerance)
     :misses(worst) => 0 < worst < run.size - 1
   }
 
@@ -86,6 +87,7 @@ fn is_lost_in_rounding(tolerance: F64, sample: Point) -> Bool {
 // Returns a curve between the knots of two neighboring samples, which are `gap` apart.
 pub fn bridge(start: Knot, end: Knot, gap: F64, tolerance: F64) -> Cubic {
   claim runs_between(result, start.point, end.point)
+  claim if start.point.is_finite() and end.point.is_finite() { is_finite(result) }
 
   curve = first_guess(start, end, max(gap * max_bulge, tolerance * resting_handle))
   if curve.control1.is_finite() and curve.control2.is_finite() { return curve }
@@ -203,6 +205,9 @@ fn passes_samples(curve: Cubic, run: [Point], times: [F64], tolerance: F64) -> B
   require times.size == run.size
 
   claim result == is_timetable(times, curve, run, tolerance)
+  claim if result and run.size >= 3 { is_finite(curve) } by {
+    only_a_finite_curve_comes_near(curve, times[1], run[1], tolerance)
+  }
 
   for i in 1..run.size - 1 {
     if not (0.0 <= times[i - 1] <= times[i] <= 1.0) { return false }
@@ -210,6 +215,13 @@ fn passes_samples(curve: Cubic, run: [Point], times: [F64], tolerance: F64) -> B
   }
 
   true
+}
+
+proof fn only_a_finite_curve_comes_near(curve: Cubic, t: F64, sample: Point, tolerance: F64) {
+  claim if is_within(curve.at(t), sample, tolerance) { is_finite(curve) }
+
+  prove if is_within(curve.at(t), sample, tolerance) { curve.at(t).is_finite() }
+  prove if curve.at(t).is_finite() { is_finite(curve) }
 }
 
 // How far a curve may bulge between two samples, beyond the tolerance, as a share of their

@@ -3,7 +3,7 @@
 import ./geometry { Cubic, Point, distance }
 import ./knots { Knot }
 import ./one_curve
-import ./promises { is_faithful, is_unbroken, spans, stands_for, starts_at, ends_at }
+import ./promises { are_finite, is_faithful, is_unbroken, spans, stands_for, starts_at, ends_at }
 
 // A curve, and the samples that it stands for. Those run from `first` to `last`, inclusive.
 // If it ends at a corner, the curve ends exactly on sample `last`. Otherwise it turns smoothly into
@@ -31,6 +31,7 @@ const max_uneven_depth = 24
 // Returns the pieces from one knot to another, which turn smoothly into each other.
 pub fn between(samples: [Point], start: Knot, end: Knot, tolerance: F64) -> List<Piece> {
   require start.sample < end.sample < samples.size
+  proved require are_finite(samples)
   proved require stands_for(start, samples, tolerance) and stands_for(end, samples, tolerance)
 
   claim spans(result, samples, start, end, tolerance)
@@ -81,6 +82,7 @@ fn split(
   uneven_left: Size,
 ) -> List<Piece> {
   require start.sample < end.sample < samples.size
+  proved require are_finite(samples)
   proved require stands_for(start, samples, tolerance) and stands_for(end, samples, tolerance)
 
   claim spans(result, samples, start, end, tolerance)

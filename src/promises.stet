@@ -45,9 +45,21 @@ pub spec fn passes_in_order(curve: Cubic, run: [Point], tolerance: F64) -> Bool 
   run.size <= 2 or any times: List<F64> { is_timetable(times, curve, run, tolerance) }
 }
 
+pub spec fn are_finite(points: [Point]) -> Bool {
+  every point in points { point.is_finite() }
+}
+
+pub spec fn is_finite(curve: Cubic) -> Bool {
+  curve.start.is_finite()
+    and curve.control1.is_finite()
+    and curve.control2.is_finite()
+    and curve.end.is_finite()
+}
+
 // A knot may stand in for its sample, and a corner or the stroke's start has to be exactly on it.
 pub spec fn stands_for(knot: Knot, samples: [Point], tolerance: F64) -> Bool {
   knot.sample < samples.size
+    and knot.point.is_finite()
     and is_near(knot.point, samples[knot.sample], tolerance)
     and if knot.is_corner or knot.sample == 0 { identical(knot.point, samples[knot.sample]) }
 }
@@ -56,6 +68,7 @@ pub spec fn stands_for(knot: Knot, samples: [Point], tolerance: F64) -> Bool {
 // order.
 pub spec fn is_faithful(piece: Piece, samples: [Point], tolerance: F64) -> Bool {
   piece.first < piece.last < samples.size
+    and is_finite(piece.curve)
     and is_near(piece.curve.start, samples[piece.first], tolerance)
     and is_near(piece.curve.end, samples[piece.last], tolerance)
     and (if piece.ends_at_corner { identical(piece.curve.end, samples[piece.last]) })
