@@ -55,3 +55,11 @@ test "a tolerance that's finer than the coordinates' precision is still met" {
   rules.expect_covered(samples, pieces)
   rules.expect_close(samples, pieces, 1e-30)
 }
+
+test "the tolerance is met where distances can't be squared" {
+  unit = 1.0.ldexp(each(-1000, -540, -520, 505, 512, 1000))
+  samples = waves_then_corner().map(sample => sample * unit)
+  pieces = fit(samples, unit)
+  rules.expect_covered(samples, pieces)
+  rules.expect_close(samples, pieces, unit)
+}

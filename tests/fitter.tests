@@ -16,6 +16,7 @@ test "after every point, the stroke is covered and what had settled is unchanged
     tail = fitter.tail()
     rules.expect_covered(samples[..=i], drawn + tail)
     rules.expect_close(samples, tail, 1.0)
+    rules.expect_clean_joins(samples, drawn + tail, 1.0)
   }
 
   expect fitter.samples == samples

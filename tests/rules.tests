@@ -144,7 +144,7 @@ pub fn expect_followed(samples: [Point], pieces: [Piece], tolerance: F64) {
   }
 }
 
-fn expect_clean_joins(samples: [Point], pieces: [Piece]) {
+pub fn expect_clean_joins(samples: [Point], pieces: [Piece], tolerance: F64) {
   for i in 1..pieces.size {
     (before, after) = (pieces[i - 1].curve, pieces[i].curve)
     if pieces[i - 1].ends_at_corner {
@@ -152,7 +152,11 @@ fn expect_clean_joins(samples: [Point], pieces: [Piece]) {
       continue
     }
 
+    expect gap(before.end, samples[pieces[i].first]) <= 0.8 * tolerance * (1.0 + 1e-6)
+
+    // A handle with no length would pass for one in any direction.
     (arriving, leaving) = (before.end - before.control2, after.control1 - after.start)
+    expect arriving.dot(leaving) > 0.0
     expect arriving.cross(leaving).atan2(arriving.dot(leaving)).abs() < 1e-6
   }
 }
@@ -161,5 +165,5 @@ pub fn expect_all(samples: [Point], pieces: [Piece], tolerance: F64) {
   expect_covered(samples, pieces)
   expect_close(samples, pieces, tolerance)
   expect_followed(samples, pieces, tolerance)
-  expect_clean_joins(samples, pieces)
+  expect_clean_joins(samples, pieces, tolerance)
 }
