@@ -79,3 +79,9 @@ test "a corner doesn't hide one that's a single leap after it" {
   samples = approach + polyline([vec2(13.3, 8.7), vec2(6.8, 15.0)], 2)
   expect corners_of(samples) == [8, 9]
 }
+
+test "a corner is found though the pen lifts just over one reach after it" {
+  (length, turned) = (each(20..24), each(90.0, 150.0, 180.0).to_radians())
+  approach = polyline([vec2(-F64(length), 0.0), vec2(0.0, 0.0)], length)
+  expect corners_of(approach + [vec2(turned.cos(), turned.sin()) * 4.1]) == [length]
+}

@@ -54,3 +54,10 @@ test "a curve that passes the samples in the wrong order is rejected" {
   times = [0.0, 0.7, 0.3, 1.0]
   expect not passes_samples(wave, times.map(t => wave.at(t)), times, 0.1)
 }
+
+test "a control point may be off the path by the tolerance plus a quarter of the gap" {
+  (height, is_allowed) = each((10.999, true), (11.001, false))
+  (start, end) = (vec2(0.0, 0.0), vec2(40.0, 0.0))
+  arch = Cubic { start, control1: vec2(10.0, height), control2: vec2(30.0, height), end }
+  expect stays_on_path(arch, [start, end], [0.0, 1.0], 1.0) == is_allowed
+}

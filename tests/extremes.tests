@@ -63,3 +63,8 @@ test "the tolerance is met where distances can't be squared" {
   rules.expect_covered(samples, pieces)
   rules.expect_close(samples, pieces, unit)
 }
+
+test "each pair of samples gets its own curve only if the tolerance is lost in rounding" {
+  line = polyline([point(0.0, 1e6), point(8.0, 1e6)], 8)
+  expect fit(line, 3e-9).size == 8 and fit(line, 4e-9).size == 1
+}

@@ -116,3 +116,9 @@ test "a problem says what's wrong" {
   expect "{Problem.bad_tolerance}" == "the tolerance has to be a finite number above 0"
   expect "{Problem.not_finite(3)}" == "point 3 has a coordinate that isn't finite"
 }
+
+test "a turn of exactly the corner angle is a corner" {
+  (angle, end) = each((90.0, point(50.0, 50.0)), (180.0, point(0.0, 0.0)))
+  samples = polyline([point(0.0, 0.0), point(50.0, 0.0), end], 8)
+  expect corners_of(fit(samples, 1.0, Options { corner_angle: angle })) == [8]
+}

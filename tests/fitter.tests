@@ -62,3 +62,14 @@ test "a corner is kept wherever it falls among the settling pieces" {
   pieces = fit(curved + polyline([vertex, vertex + away * 30.0], 15)[1..], 1.0)
   expect pieces.filter(piece => piece.ends_at_corner).map(piece => piece.curve.end) == [vertex]
 }
+
+test "after a long line, settling lags by no more than a quarter of it" {
+  // The waves take up to 200 samples to make the pieces that have to follow the line's.
+  length = each(1000, 1300, 1600, 1900)
+  var fitter = Fitter.new(1.0)
+  for i in 0..length { _ = fitter.add(point(F64(i - length), 0.0)) }
+  expect fitter.settled.is_empty()
+
+  for sample in waves(1000, 10.0)[..200 + (length + 200) / 4] { _ = fitter.add(sample) }
+  expect not fitter.settled.is_empty()
+}
