@@ -46,19 +46,22 @@ demo/main.stet fits four shaky strokes and draws them: `stet run demo/main.stet 
 
 ## What's proved
 These hold after every point, for the settled pieces and the tail together.
-- Every sample lies within the tolerance of the curve that replaces it. Distances are measured in F64, by a curve evaluator and a distance test that are themselves only tested.
+- Every sample lies within the tolerance of the curve that replaces it, and the curve meets its samples in the order that they were drawn. So it can't skip a stretch where the pen went back over its own line.
 - The sample ranges cover the stroke in order and share only their endpoints, and each curve begins exactly where the one before it ends.
-- At each detected corner, one curve ends exactly on that sample and the next begins there. Finding the corners is only tested.
+- The first curve starts exactly on the first sample, and the last one ends exactly on the last. A single sample's dot has all four points on it.
+- At each detected corner, one curve ends exactly on that sample and the next begins there. Those pieces are marked `ends_at_corner`, and no others are. The last piece is never marked, and with `corner_angle: none` no piece is. Finding the corners is only tested.
 - A settled piece never changes.
+- `fit` gives exactly the pieces that a `Fitter` hands out, from each `add` and then from `tail()`.
+- Curves have finite coordinates, however large or small the numbers are.
 - Only bad input is refused, and a refused point changes nothing.
 - Fitting always ends, and no index goes out of range.
+
+**Where the proof of the tolerance stops.** Distances are measured in F64, by formulas in src/promises.stet that call none of the fitting code. proved.stet shows that those agree with de Casteljau's construction, to 1e-13 of the curve's largest coordinate, and with Pythagoras, to 1e-13 of the tolerance. That's proved where the largest coordinate and the tolerance are each between 1e-12 and 1e12. Beyond those, the samples are still near by the formulas, but the formulas' accuracy is only tested.
 
 ## What's only tested
 - Sharp turns are found, and jitter and wide bends aren't mistaken for them.
 - A few curves are enough, and they settle while the stroke goes on.
-- The first curve starts on the first sample, and the last one ends on the last.
-- Curves meet without a kink, except at corners.
-- Between two samples, a curve stays within the tolerance, plus a quarter of their distance, of the segment that joins them.
-- Curves have finite coordinates, however large or small the numbers are.
+- Curves meet without a kink, except at corners, and within 0.8 tolerances of their shared sample.
+- On its way from one sample to the next, a curve stays within the tolerance, plus a quarter of their distance, of the segment that joins those two.
 
-tests/rules.tests checks generated strokes against the rules, using geometry of its own. test/large.stet runs strokes of 200,000 samples.
+NOTES.md says which of these give way at the limits of F64. tests/rules.tests checks generated strokes against the rules, using geometry of its own. test/large.stet runs strokes of 200,000 samples.
