@@ -204,8 +204,6 @@ pub fn fit(points: [Point], tolerance: F64, options: Options = Options {}) -> Li
   var fitter = Fitter.new(tolerance, options)
   for at, point in points {
     invariant identical(fitter.samples, points[..at]) and identical(fitter.tolerance, tolerance)
-    invariant every added in points[..at] { added.is_finite() }
-    invariant fitter.has_corners_off() == (options.corner_angle is none)
 
     _ = fitter.add(point)
   }

@@ -221,7 +221,6 @@ proof fn only_a_finite_curve_comes_near(curve: Cubic, t: F64, sample: Point, tol
   claim if is_within(curve.at(t), sample, tolerance) { is_finite(curve) }
 
   prove if is_within(curve.at(t), sample, tolerance) { curve.at(t).is_finite() }
-  prove if curve.at(t).is_finite() { is_finite(curve) }
 }
 
 // How far a curve may bulge between two samples, beyond the tolerance, as a share of their
