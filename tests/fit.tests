@@ -122,3 +122,14 @@ test "a turn of exactly the corner angle is a corner" {
   samples = polyline([point(0.0, 0.0), point(50.0, 0.0), end], 8)
   expect corners_of(fit(samples, 1.0, Options { corner_angle: angle })) == [8]
 }
+
+test "both corners of a small Z are kept, and the first isn't lost after it has shown" {
+  samples = polyline([point(-11.0, 0.0), point(0.0, 0.0), point(-6.0, 2.0), point(7.0, 2.0)], 16)
+  expect corners_of(fit(samples[..=32], 1.0)) == [16]
+  expect corners_of(fit(samples, 1.0)) == [16, 32]
+}
+
+test "a sample whose arms are in line isn't a corner, though there's a squiggle next to it" {
+  squiggle = [point(0.0, 0.0), point(-2.0, -2.0), point(-3.0, 2.0), point(4.0, 0.0)]
+  expect not corners_of(fit([point(-20.0, 0.0)] + squiggle + [point(20.0, 20.0)], 1.0)).has(1)
+}
