@@ -59,7 +59,8 @@ type LegLength = Int where 9 <= it <= 60
 type LegSteps = Int where 1 <= it <= 40
 data Leg { turn: SharpTurn, is_left: Bool, length: LegLength, steps: LegSteps }
 
-test "every vertex is found, though the pen changes speed at each" (legs: List<Leg>) {
+// Returns the samples and the indexes of the vertices. Each leg's length goes through `resize`.
+fn zigzag(legs: [Leg], resize: fn(F64) -> F64) -> (List<Point>, List<Size>) {
   var samples: List<Point> = [vec2(-20.0, 0.0), vec2(0.0, 0.0)]
   var heading = 0.0
   var vertices = List<Size>()
@@ -67,11 +68,34 @@ test "every vertex is found, though the pen changes speed at each" (legs: List<L
     heading += F64(if leg.is_left { leg.turn } else { -leg.turn }).to_radians()
     vertex = samples[samples.size - 1]
     vertices.push(samples.size - 1)
-    end = vertex + vec2(heading.cos(), heading.sin()) * F64(leg.length)
+    end = vertex + vec2(heading.cos(), heading.sin()) * resize(F64(leg.length))
     samples.extend(polyline([vertex, end], leg.steps)[1..])
   }
 
+  (samples, vertices)
+}
+
+test "every vertex is found, though the pen changes speed at each" (legs: List<Leg>) {
+  (samples, vertices) = zigzag(legs, length => length)
   expect corners_of(samples) == vertices
+}
+
+test "every vertex shows once the pen is a reach past it, and stays, however short the legs" (
+  legs: List<Leg>,
+) {
+  // The legs are from just over one reach to just over two.
+  (samples, vertices) = zigzag(legs, length => 3.3 + length / 12.0)
+  var finder = Finder.new(Rule { reach: 4.0, angle: 60.0.to_radians() }), due = 0
+  for newest, sample in samples {
+    _ = finder.advance(samples[..=newest])
+    if vertices.get(due) is some(vertex)
+        and vertex < newest
+        and distance(samples[vertex], sample) >= 4.0 {
+      due += 1
+    }
+
+    expect finder.found + finder.at_end(samples[..=newest]) == vertices[..due]
+  }
 }
 
 test "a corner doesn't hide one that's a single leap after it" {

@@ -15,7 +15,7 @@ test "any scribble keeps the rules" (gestures: Gestures, jitter: Jitter, seed: u
 
 test "points in no order at all keep the rules" (cells: List<(i8, i8)>) {
   samples = cells.map(((x, y)) => point(F64(x), F64(y)))
-  tolerance = each(0.01, 1.0, 40.0)
+  tolerance = each(0.01, 1.0, 15.0, 40.0)
   rules.expect_all(samples, fit(samples, tolerance, each(Options {}, no_corners)), tolerance)
 }
 

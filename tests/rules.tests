@@ -161,9 +161,35 @@ pub fn expect_clean_joins(samples: [Point], pieces: [Piece], tolerance: F64) {
   }
 }
 
+// Returns the change of heading at `b`, in degrees.
+fn turn(a: Point, b: Point, c: Point) -> F64 {
+  (b - a).cross(c - b).atan2((b - a).dot(c - b)).abs().to_degrees()
+}
+
+// Returns the first point of `path` that's `reach` from `center`, along with any before it that
+// only miss by rounding.
+fn arm_ends(center: Point, path: [Point], reach: F64) -> List<Point> {
+  count = path.find_where(point => gap(center, point) >= reach * leeway) else path.size
+  path.first_items(count + 1).filter(point => gap(center, point) * leeway >= reach)
+}
+
+// At each corner the stroke turns by 60 degrees, measured 4 tolerances to each side, and that
+// doesn't reach back past the corner before it.
+pub fn expect_sharp_corners(samples: [Point], pieces: [Piece], tolerance: F64) {
+  var previous = 0
+  for piece in pieces.filter(piece => piece.ends_at_corner) {
+    corner = samples[piece.last]
+    behind = arm_ends(corner, samples[previous..piece.last].reversed(), 4.0 * tolerance)
+    ahead = arm_ends(corner, samples[piece.last + 1..], 4.0 * tolerance)
+    expect behind.any(from => ahead.any(to => turn(from, corner, to) * leeway >= 60.0))
+    previous = piece.last
+  }
+}
+
 pub fn expect_all(samples: [Point], pieces: [Piece], tolerance: F64) {
   expect_covered(samples, pieces)
   expect_close(samples, pieces, tolerance)
   expect_followed(samples, pieces, tolerance)
   expect_clean_joins(samples, pieces, tolerance)
+  expect_sharp_corners(samples, pieces, tolerance)
 }
