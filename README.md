@@ -59,7 +59,7 @@ These hold after every point, for the settled pieces and the tail together.
 **Where the proof of the tolerance stops.** Distances are measured in F64, by formulas in src/promises.stet that call none of the fitting code. proved.stet shows that those agree with de Casteljau's construction, to 1e-13 of the curve's largest coordinate, and with Pythagoras, to 1e-13 of the tolerance. That's proved where the largest coordinate and the tolerance are each between 1e-12 and 1e12. Beyond those, the samples are still near by the formulas, but the formulas' accuracy is only tested.
 
 ## What's only tested
-- Sharp turns are found, and jitter and wide bends aren't mistaken for them.
+- Sharp turns are found, even just over a reach apart, and jitter and wide bends aren't mistaken for them. The stroke turns by the corner angle at each marked corner.
 - A few curves are enough, and they settle while the stroke goes on.
 - Curves meet without a kink, except at corners, and within 0.8 tolerances of their shared sample.
 - On its way from one sample to the next, a curve stays within the tolerance, plus a quarter of their distance, of the segment that joins those two.

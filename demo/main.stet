@@ -13,7 +13,7 @@ fn on_circle(turns: F64) -> Point { Point { x: (turns * tau).cos(), y: (turns * 
 
 // Each shape gives the pen's position as t goes from 0 to 1.
 fn loops(t: F64) -> Point {
-  Point { x: 30.0 + 690.0 * t, y: 100.0 } + on_circle(5.0 * t + 0.25) * (35.0 + 35.0 * t)
+  Point { x: 30.0 + 690.0 * t, y: 100.0 } + on_circle(5.0 * t + 0.25) * (40.0 + 30.0 * t)
 }
 
 fn heart(t: F64) -> Point {

@@ -1,28 +1,46 @@
 // Finds a stroke's sharp corners as its samples arrive.
 //
-// A sample's arms run to the nearest samples before and after it that are `reach` away. Where the
-// arms turn by enough there's a corner, and it's put at the tip of the bend between their ends.
+// A sample's arms run to the nearest samples before and after it that are `reach` away. The tip of
+// a bend is a corner if its arms turn by enough.
 //
 // Trying every sample's arms would take quadratic time where the pen rests. So we set a mark each
-// time that the pen has moved by `reach`, and only try the tip of the bend around each mark.
+// time that the samples since the last one have spread over `reach`, and look for one corner from
+// each mark up to the next. That stretch is too small to hold two, which have to be `reach` apart.
 
 import ./geometry { Point, distance }
 
 // `angle` is in radians. With none, nothing is a corner.
 pub data Rule { reach: F64, angle: F64? }
 
-// The indexes of the last four marks, oldest first.
-type Marks = [Size; 4]
+// The indexes of the last five marks, oldest first.
+type Marks = [Size; 5]
 
-pub type Finder { pub readonly rule: Rule, marks: Marks, pub readonly found: List<Size> }
-  claim @marks[0] <= @marks[1] <= @marks[2] <= @marks[3]
-  claim every corner in @found { corner < @marks[3] }
+// An upright rectangle. No two points in it are further apart than `low` and `high` are.
+data Bounds { low: Point, high: Point }
+
+fn Bounds.around(point: Point) -> Bounds { Bounds { low: point, high: point } }
+
+fn Bounds.including(self, point: Point) -> Bounds {
+  Bounds { low: @low.min(point), high: @high.max(point) }
+}
+
+pub type Finder {
+  pub readonly rule: Rule,
+  marks: Marks,
+
+  // Encloses the samples from the last mark on, if there have been any.
+  spread: Bounds?,
+
+  pub readonly found: List<Size>,
+}
+  claim @marks[0] <= @marks[1] <= @marks[2] <= @marks[3] <= @marks[4]
+  claim every corner in @found { corner < @marks[4] }
   claim if @rule.angle is none { @found.is_empty() }
 
 // The finder has looked at no more than `count` samples.
-pub spec fn Finder.is_within_first(self, count: Int) -> Bool { @marks[3] == 0 or @marks[3] < count }
+pub spec fn Finder.is_within_first(self, count: Int) -> Bool { @marks[4] == 0 or @marks[4] < count }
 
-pub fn Finder.new(rule: Rule) -> Finder { Finder { rule, marks: [0; 4], found: [] } }
+pub fn Finder.new(rule: Rule) -> Finder { Finder { rule, marks: [0; 5], spread: none, found: [] } }
 
 // Takes note of the last of `samples`, and returns a corner if that reveals one. The corner is a
 // little way back, since it takes some of the stroke on each side to tell it from jitter.
@@ -38,10 +56,14 @@ pub fn Finder.advance(edit self, samples: [Point]) -> Size? {
   }
 
   newest = samples.size - 1
-  if distance(samples[@marks[3]], samples[newest]) < @rule.reach { return none }
+  point = samples[newest]
+  spread = @spread?.including(point) else Bounds.around(point)
+  @spread = spread
+  if distance(spread.low, spread.high) < @rule.reach { return none }
 
   corner = corner_near(samples, @marks, newest, @found.last() else 0, @rule)
   @marks = pushed(@marks, newest)
+  @spread = Bounds.around(point)
   if corner is some(sample) { @found.push(sample) }
   corner
 }
@@ -60,9 +82,9 @@ pub fn Finder.at_end(self, samples: [Point]) -> List<Size> {
   newest = samples.size - 1
   var marks = @marks, previous = @decided(), corners = List<Size>()
 
-  // The last two marks haven't been looked around yet. The end stands in for the marks after them.
+  // The last two stretches haven't been searched yet. The end stands in for the marks after them.
   for _ in 0..2 {
-    invariant previous >= @decided() and marks[3] < samples.size
+    invariant previous >= @decided() and marks[3] <= marks[4] < samples.size
     invariant every corner in corners { @decided() < corner <= previous and corner < newest }
 
     if corner_near(samples, marks, newest, previous, @rule) is some(corner) {
@@ -76,10 +98,10 @@ pub fn Finder.at_end(self, samples: [Point]) -> List<Size> {
   corners
 }
 
-fn pushed(marks: Marks, mark: Size) -> Marks { [marks[1], marks[2], marks[3], mark] }
+fn pushed(marks: Marks, mark: Size) -> Marks { [marks[1], marks[2], marks[3], marks[4], mark] }
 
-// Looks for a corner around marks[2]. Nothing before the previous corner is looked at, so that
-// it isn't found twice, and doesn't hide a gentler corner just after it.
+// Looks for a corner from marks[2] up to marks[3]. Nothing before the previous corner is looked at,
+// so that it isn't found twice, and doesn't hide a gentler corner just after it.
 fn corner_near(samples: [Point], marks: Marks, newest: Size, previous: Size, rule: Rule) -> Size? {
   require marks[3] < samples.size, newest < samples.size
 
@@ -87,14 +109,53 @@ fn corner_near(samples: [Point], marks: Marks, newest: Size, previous: Size, rul
   claim if rule.angle is none { result is none }
 
   angle = try rule.angle
-  middle = try tip(samples, max(marks[1], previous), marks[3])
-  back = try arm_before(samples, middle, max(marks[0], previous), rule.reach)
-  ahead = try arm_after(samples, middle, newest, rule.reach)
-  if turn(samples[back], samples[middle], samples[ahead]) >= angle {
-    tip(samples, back, ahead)
-  } else {
-    none
+  earliest = max(marks[0], previous)
+
+  // Starting a mark early lets a bend stand out from jitter. Starting just before the stretch keeps
+  // a nearby bend from hiding it.
+  for from in [marks[1], marks[2] - 1] {
+    guess = tip(samples, max(from, earliest), marks[3]) else continue
+    bend = climb(samples, guess, marks[3], earliest, newest, rule.reach) else continue
+    if bend.turn >= angle { return bend.sample }
   }
+
+  none
+}
+
+// A clean tip is reached in a move or two. This keeps jitter from leading us on for longer.
+const max_moves = 4
+
+// A guess may only be on the side of a bend, so this moves to the tip between its arms until that
+// gets no sharper. A tip from `stop` on has to wait for its own stretch, or we could skip a corner
+// on the way to it.
+fn climb(samples: [Point], guess: Size, stop: Size, first: Size, last: Size, reach: F64) -> Bend? {
+  require guess < samples.size, last < samples.size
+
+  claim if result is some(bend) { first < bend.sample < last }
+
+  var bend = try bend_at(samples, guess, first, last, reach)
+  for _ in 0..max_moves {
+    sample = try tip(samples, bend.back, bend.ahead)
+    if sample >= stop { return none }
+
+    moved = try bend_at(samples, sample, first, last, reach)
+    if moved.turn <= bend.turn { return moved }
+    bend = moved
+  }
+
+  none
+}
+
+// A sample, the ends of its arms, and how far they turn.
+data Bend { back: Size, sample: Size, ahead: Size, turn: F64 }
+
+// Returns none unless both arms end within `first..=last`.
+fn bend_at(samples: [Point], sample: Size, first: Size, last: Size, reach: F64) -> Bend? {
+  require sample < samples.size, last < samples.size
+
+  back = try arm_before(samples, sample, first, reach)
+  ahead = try arm_after(samples, sample, last, reach)
+  Bend { back, sample, ahead, turn: turn(samples[back], samples[sample], samples[ahead]) }
 }
 
 fn arm_before(samples: [Point], from: Size, limit: Size, reach: F64) -> Size? {
