@@ -186,6 +186,20 @@ pub fn expect_sharp_corners(samples: [Point], pieces: [Piece], tolerance: F64) {
   }
 }
 
+// Returns the most that the drawn line turns anywhere, measured `reach` to each side. Unlike
+// expect_clean_joins, this sees a kink inside a curve.
+pub fn sharpest_turn(pieces: [Piece], reach: F64) -> F64 {
+  line = pieces.flat_map(piece => List.filled_by(65, i => point_on(piece.curve, F64(i) / 64.0)))
+  var sharpest = 0.0
+  for i, middle in line {
+    from = line[..i].last_where(point => gap(point, middle) >= reach) else continue
+    to = line[i..].first_where(point => gap(point, middle) >= reach) else continue
+    sharpest = max(sharpest, turn(from, middle, to))
+  }
+
+  sharpest
+}
+
 pub fn expect_all(samples: [Point], pieces: [Piece], tolerance: F64) {
   expect_covered(samples, pieces)
   expect_close(samples, pieces, tolerance)

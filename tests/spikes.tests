@@ -1,0 +1,21 @@
+// Where the pen only turned gently, the line has no spike, hook or loop.
+
+import strokefit { Point, fit }
+import ./rules
+import ./strokes { point }
+
+fn expect_no_spikes(samples: [Point]) {
+  pieces = fit(samples, 1.0)
+  rules.expect_all(samples, pieces, 1.0)
+  expect rules.sharpest_turn(pieces, 2.0) < 90.0
+}
+
+test "a quick stroke with a slight bend doesn't double back" {
+  cells = [(0, 0), (41, 0), (62, 14), (98, 13), (113, 13)]
+  expect_no_spikes(cells.map(((x, y)) => point(F64(x), F64(y))))
+}
+
+test "two samples that are close together are joined by a plain line" {
+  [piece] = fit([point(0.0, 0.0), point(0.01, 0.0)], 1.0) else panic("expected one piece")
+  expect 0.0 <= piece.curve.control1.x <= piece.curve.control2.x <= 0.01
+}
