@@ -2,7 +2,7 @@
 
 import strokefit { Point, fit }
 import ./rules
-import ./strokes { point }
+import ./strokes { flourish, jittered, point }
 
 fn expect_no_spikes(samples: [Point]) {
   pieces = fit(samples, 1.0)
@@ -18,4 +18,8 @@ test "a quick stroke with a slight bend doesn't double back" {
 test "two samples that are close together are joined by a plain line" {
   [piece] = fit([point(0.0, 0.0), point(0.01, 0.0)], 1.0) else panic("expected one piece")
   expect 0.0 <= piece.curve.control1.x <= piece.curve.control2.x <= 0.01
+}
+
+test "no quick, gentle stroke has a spike" (seed: u16) {
+  expect_no_spikes(jittered(flourish(seed), each(0.0, 0.5), seed))
 }

@@ -45,6 +45,18 @@ pub fn jittered(samples: [Point], radius: F64, seed: Int) -> List<Point> {
   moved
 }
 
+// A quick stroke, whose samples are up to 60 apart, and turn by up to 35 degrees either way.
+pub fn flourish(seed: Int) -> List<Point> {
+  var rng = random.new(seed), at = point(0.0, 0.0), heading = 0.0, samples: List<Point> = [at]
+  for _ in 0..12 {
+    heading += (70.0 * rng.float() - 35.0).to_radians()
+    at += point(heading.cos(), heading.sin()) * (3.0 + 57.0 * rng.float())
+    samples.push(at)
+  }
+
+  samples
+}
+
 // A generated stroke is a list of these. Between them they rest, crawl, leap, curl and turn back.
 pub data Gesture { turn: i8, curl: i8, pace: Pace, steps: Steps }
 pub type Steps = Int where 1 <= it <= 24
