@@ -12,7 +12,7 @@
 3. A corner that was detected is never smoothed over: one curve ends exactly on it, and the next begins there.
 4. A settled curve never changes when I add more points.
 5. The line has no gaps, and no kinks except at corners.
-6. A curve doesn't swing out to where my pen never went.
+6. A curve doesn't swing out to where my pen never went, and has no spike or loop where my pen turned gently.
 7. A point that's refused leaves my stroke as it was.
 8. The line starts and ends exactly where my stroke does, and meets my samples in the order that I drew them.
 9. A piece is marked as ending at a corner only where one was detected, and never if I turn corners off.

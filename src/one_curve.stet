@@ -89,7 +89,8 @@ pub fn bridge(start: Knot, end: Knot, gap: F64, tolerance: F64) -> Cubic {
   claim runs_between(result, start.point, end.point)
   claim if start.point.is_finite() and end.point.is_finite() { is_finite(result) }
 
-  curve = first_guess(start, end, max(gap * max_bulge, tolerance * resting_handle))
+  guess = first_guess(start, end, gap * max_bulge)
+  curve = with_forward_handles(guess, start.direction, end.direction, tolerance * resting_handle)
   if curve.control1.is_finite() and curve.control2.is_finite() { return curve }
 
   // The gap overflowed.
@@ -227,8 +228,15 @@ proof fn only_a_finite_curve_comes_near(curve: Cubic, t: F64, sample: Point, tol
 // distance. It needs some room, or a few samples of a large circle would come out as a polygon.
 const max_bulge = 0.25
 
-// Checks that the curve doesn't swing out between one sample and the next. A curve lies inside the
-// hull of its four points, and each section's ends are already known to be near their samples.
+// A step of more than this many tolerances isn't jitter, so it shows which way the pen went.
+const min_stride = 4.0
+
+// The curve's heading over such a step stays within 60 degrees of the pen's. This is the cosine.
+const min_alignment = 0.5
+
+// Checks that the curve doesn't swing out or double back between one sample and the next. A curve
+// lies inside the hull of its four points, and each section's ends are already known to be near
+// their samples.
 fn stays_on_path(curve: Cubic, run: [Point], times: [F64], tolerance: F64) -> Bool {
   require times.size == run.size
 
@@ -239,7 +247,18 @@ fn stays_on_path(curve: Cubic, run: [Point], times: [F64], tolerance: F64) -> Bo
     for control in [section.control1, section.control2] {
       if not is_within(control, nearest_on_segment(control, from, to), room) { return false }
     }
+
+    if distance(from, to) > min_stride * tolerance and not heads_along(section, to - from) {
+      return false
+    }
   }
 
   true
+}
+
+// A curve's heading is always a blend of the three legs between its points.
+fn heads_along(curve: Cubic, step: Point) -> Bool {
+  heading = step.normalize_or_zero()
+  legs = [curve.control1 - curve.start, curve.control2 - curve.control1, curve.end - curve.control2]
+  legs.all(leg => leg.dot(heading) >= min_alignment * leg.length())
 }
