@@ -23,3 +23,8 @@ test "two samples that are close together are joined by a plain line" {
 test "no quick, gentle stroke has a spike" (seed: u16) {
   expect_no_spikes(jittered(flourish(seed), each(0.0, 0.5), seed))
 }
+
+test "a pause at the end of a quick stroke doesn't leave a hook" {
+  dash = [point(0.0, 0.0), point(67.0, 4.0), point(83.0, 12.0), point(123.0, 7.0)]
+  expect_no_spikes(dash + [point(122.6, 6.9)])
+}
