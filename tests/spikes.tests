@@ -2,7 +2,7 @@
 
 import strokefit { Point, fit }
 import ./rules
-import ./strokes { flourish, jittered, point }
+import ./strokes { flourish, jittered, point, with_pauses }
 
 fn expect_no_spikes(samples: [Point]) {
   pieces = fit(samples, 1.0)
@@ -27,4 +27,8 @@ test "no quick, gentle stroke has a spike" (seed: u16) {
 test "a pause at the end of a quick stroke doesn't leave a hook" {
   dash = [point(0.0, 0.0), point(67.0, 4.0), point(83.0, 12.0), point(123.0, 7.0)]
   expect_no_spikes(dash + [point(122.6, 6.9)])
+}
+
+test "no quick, gentle stroke has a hook where the pen paused" (seed: u16) {
+  expect_no_spikes(jittered(with_pauses(flourish(seed), seed), each(0.0, 0.1, 0.5), seed))
 }

@@ -57,6 +57,13 @@ pub fn flourish(seed: Int) -> List<Point> {
   samples
 }
 
+// Repeats each sample, up to twice.
+pub fn with_pauses(samples: [Point], seed: Int) -> List<Point> {
+  var rng = random.new(seed), paused = List<Point>()
+  for sample in samples { paused.grow_by(1 + rng.below(3), sample) }
+  paused
+}
+
 // A generated stroke is a list of these. Between them they rest, crawl, leap, curl and turn back.
 pub data Gesture { turn: i8, curl: i8, pace: Pace, steps: Steps }
 pub type Steps = Int where 1 <= it <= 24
