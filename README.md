@@ -63,6 +63,6 @@ These hold after every point, for the settled pieces and the tail together.
 - A few curves are enough, and they settle while the stroke goes on.
 - Curves meet without a kink, except at corners, and within 0.8 tolerances of their shared sample.
 - On its way from one sample to the next, a curve stays within the tolerance, plus a quarter of their distance, of the segment that joins those two.
-- The line has no spike or loop where the pen turned gently, however far apart the samples are.
+- The line has no spike or loop where the pen turned gently, however far apart the samples are, and whether or not it paused.
 
 NOTES.md says which of these give way at the limits of F64. tests/rules.tests checks generated strokes against the rules, using geometry of its own. test/large.stet runs strokes of 200,000 samples.

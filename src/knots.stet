@@ -10,6 +10,9 @@ import ./promises { are_finite, is_near, stands_for }
 const window_share = 0.3
 const min_window = 3.0  // This is in tolerances.
 
+// A move of up to this many tolerances may be nothing but jitter.
+const max_jitter = 2.0
+
 // How far a join may move off its sample to shed that sample's noise, in tolerances.
 const max_shift = 0.8
 
@@ -49,11 +52,15 @@ pub fn smooth(samples: [Point], first: Size, sample: Size, last: Size, tolerance
   from = traveled[..center].find_last_where(so_far => so_far < traveled[center] - window) else 0
   to = traveled.find_where(so_far => so_far > traveled[center] + window) else run.size - 1
 
+  // If one side is only jitter, a parabola would bend to follow it, so we fit a straight line.
+  may_bend = shorter_side > max_jitter * tolerance
+
   var xs = NormalEquations.new(), ys = NormalEquations.new()
   for i in from..=to {
     (u, offset) = ((traveled[i] - traveled[center]) / window, run[i] - run[center])
-    xs.add([1.0, u, u * u, 0.0], offset.x, 1.0)
-    ys.add([1.0, u, u * u, 0.0], offset.y, 1.0)
+    row = [1.0, u, if may_bend { u * u } else { 0.0 }, 0.0]
+    xs.add(row, offset.x, 1.0)
+    ys.add(row, offset.y, 1.0)
   }
 
   (x, y) = (xs.solve(1e-9), ys.solve(1e-9))
@@ -95,7 +102,7 @@ pub fn travel(run: [Point], tolerance: F64) -> List<F64> {
   for sample in run {
     stride = distance(foothold, sample)
     distances.push(traveled + stride)
-    if stride > 2.0 * tolerance { (foothold, traveled) = (sample, traveled + stride) }
+    if stride > max_jitter * tolerance { (foothold, traveled) = (sample, traveled + stride) }
   }
 
   distances
