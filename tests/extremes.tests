@@ -1,6 +1,6 @@
 // Coordinates and tolerances at the edges of what a float can hold.
 
-import strokefit { Piece, Point, fit }
+import strokefit { Options, Piece, Point, fit }
 import ./rules
 import ./strokes { jittered, point, polyline, waves }
 
@@ -67,4 +67,10 @@ test "the tolerance is met where distances can't be squared" {
 test "each pair of samples gets its own curve only if the tolerance is lost in rounding" {
   line = polyline([point(0.0, 1e6), point(8.0, 1e6)], 8)
   expect fit(line, 3e-9).size == 8 and fit(line, 4e-9).size == 1
+}
+
+test "a repeated sample leaves no kink, though the tolerance is lost in rounding" {
+  cells = [(10, 14), (10, 10), (10, 10), (11, 14), (10, 15)]
+  samples = cells.map(((x, y)) => point(F64(x), F64(y)))
+  rules.expect_clean_joins(samples, fit(samples, 1e-30, Options { corner_angle: none }), 1e-30)
 }
