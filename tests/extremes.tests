@@ -2,7 +2,7 @@
 
 import strokefit { Options, Piece, Point, fit }
 import ./rules
-import ./strokes { jittered, point, polyline, waves }
+import ./strokes { jittered, point, polyline, waves, with_pauses }
 
 fn is_finite(piece: Piece) -> Bool {
   [piece.curve.start, piece.curve.control1, piece.curve.control2, piece.curve.end].all(
@@ -73,4 +73,22 @@ test "a repeated sample leaves no kink, though the tolerance is lost in rounding
   cells = [(10, 14), (10, 10), (10, 10), (11, 14), (10, 15)]
   samples = cells.map(((x, y)) => point(F64(x), F64(y)))
   rules.expect_clean_joins(samples, fit(samples, 1e-30, Options { corner_angle: none }), 1e-30)
+}
+
+type Cell = Int where 10 <= it <= 13
+
+test "repeats never get a curve of their own, so every join is smooth at any tolerance" (
+  cells: List<(Cell, Cell)>,
+  seed: u8,
+) {
+  samples = with_pauses(cells.map(((x, y)) => point(F64(x), F64(y))), seed)
+  tolerance = each(0.01, 1e-9, 1e-14, 1e-30, 5e-324)
+  pieces = fit(samples, tolerance, each(Options {}, Options { corner_angle: none }))
+  rules.expect_covered(samples, pieces)
+  rules.expect_close(samples, pieces, tolerance)
+  rules.expect_clean_joins(samples, pieces, tolerance)
+  for piece in pieces {
+    run = samples[piece.first..=piece.last]
+    expect pieces.size == 1 or run.any(sample => sample != run[0])
+  }
 }
