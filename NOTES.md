@@ -4,7 +4,6 @@
 - SPEC.md doesn't say what makes a corner "sharp". We take a turn of 60 degrees or more, measured four tolerances to each side, and let the caller change both numbers.
 - SPEC.md doesn't say how soon a piece is "finished". We settle everything up to a corner once the corner is found, and a piece of a smooth run once later pieces follow it.
 - SPEC.md doesn't say whether a curve has to go back where the pen retraced its own line. We say that it does (rule 8), though that takes more curves than drawing the line once.
-- Should a tolerance that's lost in the coordinates' rounding be refused? We accept it, but rule 5 can then fail: the curve between two repeats of a point is too small to have a direction, so its neighbors can meet at a kink. A larger one would break rule 6.
 
 ## Rules that must always hold
 1. Every sample lies within the tolerance of the curve that replaces it.
@@ -20,7 +19,7 @@
 
 ## Other rules
 - An empty stroke has no pieces. A single sample is one piece, a dot whose range is 0 to 0. Every other piece spans at least two samples.
-- Repeated points are kept, and each has its own index.
+- Repeated points are kept, and each has its own index, but they don't get a curve of their own unless they're the whole stroke.
 - A step back along the line may be smoothed away as jitter, but only if one point of the curve is within the tolerance of both its ends.
 - At a smooth join, the curves may meet up to 0.8 tolerances off their shared sample, to shed its noise.
 - A stroke that returns to its start isn't treated as closed, so its ends are neither a corner nor a smooth join.
@@ -28,5 +27,5 @@
 - A corner in the tail is provisional, like the rest of the tail. It settles once the pen has gone about three reaches past it.
 - A smooth run keeps at least its last two pieces provisional, so a straight line or a resting pen settles nothing until it's followed by more. After a long unsettled run, settling can lag by a quarter of that run's samples.
 - A Fitter keeps all of its samples, and there's no limit on their number.
-- If the tolerance is lost in the coordinates' rounding (under about 4e-15 of them), each pair of neighboring samples gets its own curve.
+- If the tolerance is lost in the coordinates' rounding (under about 4e-15 of them), each step from one point to another gets its own curve.
 - Distances above about 1e150 or below about 1e-150 can't be squared. Rules 1 to 4 and 7 to 10 still hold there, but corners may be missed, joins may kink, and there may be a curve for each sample.

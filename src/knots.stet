@@ -86,9 +86,12 @@ fn shifted(sample: Point, shift: Point, tolerance: F64) -> Point {
   claim is_near(result, sample, tolerance)
   claim if sample.is_finite() { result.is_finite() }
 
-  moved = sample + shift * min(1.0, max_shift * tolerance / shift.length())
+  // Rounding can carry it further than we ask, which matters if the tolerance is tiny beside the
+  // coordinates.
+  longest = max(max_shift * tolerance - sample.max_abs_component() * F64.epsilon(), 0.0)
+  moved = sample + shift * min(1.0, longest / shift.length())
 
-  // Rounding can carry it too far, if the tolerance is tiny beside the coordinates.
+  // The shift may have overflowed, or been too short to measure.
   if is_within(moved, sample, tolerance) { moved } else { sample }
 }
 

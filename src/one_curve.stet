@@ -84,7 +84,8 @@ fn is_lost_in_rounding(tolerance: F64, sample: Point) -> Bool {
   tolerance < sample.max_abs_component() * (16.0 * F64.epsilon())
 }
 
-// Returns a curve between the knots of two neighboring samples, which are `gap` apart.
+// Returns a curve between the knots of two samples that are `gap` apart, and have nothing between
+// them but repeats.
 pub fn bridge(start: Knot, end: Knot, gap: F64, tolerance: F64) -> Cubic {
   claim runs_between(result, start.point, end.point)
   claim if start.point.is_finite() and end.point.is_finite() { is_finite(result) }

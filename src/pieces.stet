@@ -91,7 +91,13 @@ fn split(
   decreases end.sample - start.sample
 
   (first, last) = (start.sample, end.sample)
-  if last == first + 1 {
+
+  // A split at a repeat of either end would leave a curve with no length, and so with no direction
+  // to pass on. These are the first and last samples that we may split at.
+  inner = samples[first + 1..last]
+  earliest = first + 1 + (inner.find_where(point => point != samples[first]) else inner.size)
+  latest = first + 1 + (inner.find_last_where(point => point != samples[last]) else -1)
+  if earliest > latest {
     curve = one_curve.bridge(start, end, distance(samples[first], samples[last]), tolerance)
     return [Piece { curve, first, last, ends_at_corner: end.is_corner }]
   }
@@ -99,8 +105,8 @@ fn split(
   match one_curve.attempt(samples[first..=last], start, end, tolerance) {
     :fits(curve) => [Piece { curve, first, last, ends_at_corner: end.is_corner }]
     :misses(worst) => {
-      sample = first + if uneven_left > 0 { worst } else { (last - first) / 2 }
-      join = knots.smooth(samples, first, sample, last, tolerance)
+      wanted = first + if uneven_left > 0 { worst } else { (last - first) / 2 }
+      join = knots.smooth(samples, first, wanted.clamp(earliest, latest), last, tolerance)
 
       left = max(uneven_left - 1, 0)
 

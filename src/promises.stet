@@ -41,8 +41,14 @@ pub spec fn is_timetable(times: [F64], curve: Cubic, run: [Point], tolerance: F6
   }
 }
 
+// The run has nothing but repeats of its first sample, and then repeats of its last.
+pub spec fn is_one_step(run: [Point]) -> Bool {
+  every i in 1..run.size - 1 { run[i] == run[i - 1] or run[i] == run[run.size - 1] }
+}
+
+// This leaves out the run's ends, which are measured against the curve's.
 pub spec fn passes_in_order(curve: Cubic, run: [Point], tolerance: F64) -> Bool {
-  run.size <= 2 or any times: List<F64> { is_timetable(times, curve, run, tolerance) }
+  is_one_step(run) or any times: List<F64> { is_timetable(times, curve, run, tolerance) }
 }
 
 pub spec fn are_finite(points: [Point]) -> Bool {
