@@ -1,6 +1,6 @@
 // Coordinates and tolerances at the edges of what a float can hold.
 
-import strokefit { Options, Piece, Point, fit }
+import strokefit { Cubic, Options, Piece, Point, fit }
 import ./rules
 import ./strokes { jittered, point, polyline, waves, with_pauses }
 
@@ -91,4 +91,26 @@ test "repeats never get a curve of their own, so every join is smooth at any tol
     run = samples[piece.first..=piece.last]
     expect pieces.size == 1 or run.any(sample => sample != run[0])
   }
+}
+
+// Fits a shaky stroke that's `offset` from the origin. The check moves it all back there, which is
+// exact, so that its own rounding is far too small to matter.
+fn expect_close_at(offset: F64, tolerance: F64, seed: Int) {
+  away = point(offset, offset)
+  samples = jittered(waves(100, 1.0), 0.9, seed).map(sample => sample * tolerance + away)
+  pieces = fit(samples, tolerance).map(piece => Piece {
+    ..piece,
+    curve: Cubic {
+      start: piece.curve.start - away,
+      control1: piece.curve.control1 - away,
+      control2: piece.curve.control2 - away,
+      end: piece.curve.end - away,
+    },
+  })
+
+  rules.expect_close(samples.map(sample => sample - away), pieces, tolerance)
+}
+
+test "the tolerance is met where the coordinates are as large as a time in milliseconds" {
+  expect_close_at(1.7e12, 0.01, 3)
 }
