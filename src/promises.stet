@@ -32,12 +32,24 @@ pub spec fn is_near(a: Point, b: Point, tolerance: F64) -> Bool {
   identical(a, b) or is_in_disc(a, b, tolerance)
 }
 
-// Each sample between the run's ends is near the curve's point at its time, and time never runs
-// backward.
+spec fn magnitude(point: Point) -> F64 { max(point.x.abs(), point.y.abs()) }
+
+// The furthest that rounding can put `point_on` from the true curve. Each term of `bezier` is
+// rounded at most nine times, by half an epsilon, so two coordinates make under seven epsilons.
+pub spec fn blur(curve: Cubic) -> F64 {
+  early = max(magnitude(curve.start), magnitude(curve.control1))
+  late = max(magnitude(curve.control2), magnitude(curve.end))
+  max(early, late) * (8.0 * F64.epsilon())
+}
+
+// Each sample between the run's ends is near the curve's point at its time, however that point was
+// rounded, and time never runs backward.
 pub spec fn is_timetable(times: [F64], curve: Cubic, run: [Point], tolerance: F64) -> Bool {
+  room = tolerance - blur(curve)
   times.size == run.size and every i in 1..run.size - 1 {
     0.0 <= times[i - 1] <= times[i] <= 1.0
-      and is_in_disc(point_on(curve, times[i]), run[i], tolerance)
+      and room > 0.0
+      and is_in_disc(point_on(curve, times[i]), run[i], room)
   }
 }
 

@@ -114,3 +114,8 @@ fn expect_close_at(offset: F64, tolerance: F64, seed: Int) {
 test "the tolerance is met where the coordinates are as large as a time in milliseconds" {
   expect_close_at(1.7e12, 0.01, 3)
 }
+
+test "the tolerance is met however little of it the coordinates' rounding leaves" (seed: u8) {
+  tolerance = each(1e-6, 1.0)
+  expect_close_at(tolerance * each(1e12, 1e13, 1e14, 2.7e14, -2.7e14, 1e15), tolerance, seed)
+}
