@@ -56,7 +56,7 @@ These hold after every point, for the settled pieces and the tail together.
 - Only bad input is refused, and a refused point changes nothing.
 - Fitting always ends, and no index goes out of range.
 
-**Where the proof of the tolerance stops.** Distances are measured in F64, by formulas in src/promises.stet that call none of the fitting code. proved.stet shows that those agree with de Casteljau's construction, to 1e-13 of the curve's largest coordinate, and with Pythagoras, to 1e-13 of the tolerance. That's proved where the largest coordinate and the tolerance are each between 1e-12 and 1e12. Beyond those, the samples are still near by the formulas, but the formulas' accuracy is only tested.
+**Where the proof of the tolerance stops.** Distances are measured in F64, by formulas in src/promises.stet that call none of the fitting code. proved.stet shows that those agree with de Casteljau's construction, to 1e-13 of the curve's largest coordinate, and with Pythagoras, to 1e-13 of the tolerance. That's proved where the largest coordinate and the tolerance are each between 1e-12 and 1e12. Beyond those, the samples are still near by the formulas, but the formulas' accuracy is only tested. A sample has to be near by the tolerance less an allowance for rounding, which is 2e-15 of the curve's largest coordinate. That this allowance is enough is only tested.
 
 ## What's only tested
 - Sharp turns are found, even just over a reach apart, and jitter and wide bends aren't mistaken for them. The stroke turns by the corner angle at each marked corner.

@@ -4,7 +4,7 @@ import vectors { vec2 }
 import ./geometry { Cubic, Point, distance, is_within, nearest_on_segment }
 import ./knots { Knot }
 import ./least_squares { NormalEquations }
-import ./promises { is_finite, is_timetable, passes_in_order }
+import ./promises { blur, is_finite, is_timetable, passes_in_order }
 
 // These only decide how hard we try. A run that we give up on is split.
 const max_rounds = 16
@@ -78,7 +78,7 @@ pub spec fn runs_between(curve: Cubic, start: Point, end: Point) -> Bool {
   identical(curve.start, start) and identical(curve.end, end)
 }
 
-// With so fine a tolerance, a curve could seem to pass a sample only because of how we rounded. The
+// Rounding would use up over half of so fine a tolerance, so it isn't worth trying for a fit. The
 // run is split until each sample is the end of a curve, which is exact.
 fn is_lost_in_rounding(tolerance: F64, sample: Point) -> Bool {
   tolerance < sample.max_abs_component() * (16.0 * F64.epsilon())
@@ -208,15 +208,25 @@ fn passes_samples(curve: Cubic, run: [Point], times: [F64], tolerance: F64) -> B
 
   claim result == is_timetable(times, curve, run, tolerance)
   claim if result and run.size >= 3 { is_finite(curve) } by {
-    only_a_finite_curve_comes_near(curve, times[1], run[1], tolerance)
+    only_a_finite_curve_comes_near(curve, times[1], run[1], tolerance - rounding_error(curve))
   }
 
+  room = tolerance - rounding_error(curve)
   for i in 1..run.size - 1 {
     if not (0.0 <= times[i - 1] <= times[i] <= 1.0) { return false }
-    if not is_within(curve.at(times[i]), run[i], tolerance) { return false }
+    if not (room > 0.0 and is_within(curve.at(times[i]), run[i], room)) { return false }
   }
 
   true
+}
+
+// Returns the furthest that rounding can put `curve.at` from the true curve.
+fn rounding_error(curve: Cubic) -> F64 {
+  claim identical(result, blur(curve))
+
+  early = max(curve.start.max_abs_component(), curve.control1.max_abs_component())
+  late = max(curve.control2.max_abs_component(), curve.end.max_abs_component())
+  max(early, late) * (8.0 * F64.epsilon())
 }
 
 proof fn only_a_finite_curve_comes_near(curve: Cubic, t: F64, sample: Point, tolerance: F64) {
