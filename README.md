@@ -40,7 +40,7 @@ A `Piece` has a `curve`, the indexes of its `first` and `last` samples (inclusiv
 
 **A corner** is a turn of at least 60 degrees, measured 4 tolerances to each side. To change that, pass `Fitter.new` or `fit` a last argument such as `strokefit.Options { corner_angle: 40.0, corner_reach: 6.0 }`. With `corner_angle: none`, the whole stroke is smooth.
 
-**Speed.** A typical stroke takes about 3 µs a sample, so a million samples take about 3 seconds. `tail()` refits all the unsettled samples, which took 0.3 ms for 200 or so.
+**Speed.** A typical stroke takes about 3 µs a sample, so a million samples take about 3 seconds. `tail()` refits all the unsettled samples, which took 0.3 ms for 200 or so. A straight line or a resting pen doesn't settle, so there each call takes longer than the last.
 
 demo/main.stet fits four shaky strokes and draws them: `stet run demo/main.stet > strokes.svg`.
 
@@ -49,7 +49,7 @@ These hold after every point, for the settled pieces and the tail together.
 - Every sample lies within the tolerance of the curve that replaces it, and the curve meets its samples in the order that they were drawn. So it can't skip a stretch where the pen went back over its own line.
 - The sample ranges cover the stroke in order and share only their endpoints, and each curve begins exactly where the one before it ends.
 - The first curve starts exactly on the first sample, and the last one ends exactly on the last. A single sample's dot has all four points on it.
-- At each detected corner, one curve ends exactly on that sample and the next begins there. Those pieces are marked `ends_at_corner`, and no others are. The last piece is never marked, and with `corner_angle: none` no piece is. Finding the corners is only tested.
+- At each detected corner, one curve ends exactly on that sample and the next begins there. Those pieces are marked `ends_at_corner`, and no others are. The last piece is never marked, and with `corner_angle: none` no piece is. Finding the corners is only tested, and so is that one in the tail is still there after more points.
 - A settled piece never changes.
 - `fit` gives exactly the pieces that a `Fitter` hands out, from each `add` and then from `tail()`.
 - Curves have finite coordinates, however large or small the numbers are.
