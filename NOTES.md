@@ -29,7 +29,7 @@
 - A round bend whose radius is less than about the corner reach counts as a corner. A turn that's within the reach of either end of the stroke, or of the previous corner, doesn't.
 - A corner in the tail is provisional, like the rest of the tail. It settles once the pen has gone about three reaches past it, or three samples if those are further.
 - A smooth run keeps at least its last two pieces provisional, so a straight line or a resting pen settles nothing until it's followed by more. After a long unsettled run, settling can lag by a quarter of that run's samples.
-- Nothing settles within about four reaches of the pen, even with corners off. So a scribble that stays in a spot smaller than the reach settles nothing.
+- A smooth run stays provisional within about four reaches of the pen, even with corners off. So a scribble that stays in a spot smaller than the reach settles nothing.
 - Where the pen dithers on a corner by more than the tolerance, the corner may be missed.
 - A Fitter keeps all of its samples, and there's no limit on their number.
 - If the tolerance is under about 1e-12 of the coordinates, rounding a control point can leave a kink at a join: half a degree at 1e-13, and some ten degrees at 4e-15.
