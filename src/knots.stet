@@ -82,7 +82,13 @@ pub fn loose(samples: [Point], first: Size, sample: Size, tolerance: F64) -> Kno
   Knot { ..smooth(samples, first, sample, samples.size - 1, tolerance), direction: none }
 }
 
-fn shifted(sample: Point, shift: Point, tolerance: F64) -> Point {
+// Says whether a smooth join for `sample` may be at `point`.
+pub fn may_join(point: Point, sample: Point, tolerance: F64) -> Bool {
+  is_within(point, sample, max_shift * tolerance)
+}
+
+// Moves a join off its sample, as far along `shift` as it may go.
+pub fn shifted(sample: Point, shift: Point, tolerance: F64) -> Point {
   claim is_near(result, sample, tolerance)
   claim if sample.is_finite() { result.is_finite() }
 

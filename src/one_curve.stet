@@ -33,14 +33,35 @@ pub type Attempt = fits(Cubic) | misses(Size)
 pub fn attempt(run: [Point], start: Knot, end: Knot, tolerance: F64) -> Attempt {
   require run.size >= 3
 
-  claim match result {
+  claim is_sound(result, run, start, end, tolerance)
+
+  if run.any(sample => is_lost_in_rounding(tolerance, sample)) { return :misses(run.size / 2) }
+  search(run, start, end, tolerance).0
+}
+
+// Returns the `t` that each sample is matched with, on the curve that's fitted between these knots.
+pub fn timetable(run: [Point], start: Knot, end: Knot, tolerance: F64) -> List<F64> {
+  require run.size >= 2
+
+  claim result.size == run.size
+
+  if run.size == 2 { [0.0, 1.0] } else { search(run, start, end, tolerance).1 }
+}
+
+spec fn is_sound(outcome: Attempt, run: [Point], start: Knot, end: Knot, tolerance: F64) -> Bool {
+  match outcome {
     :fits(curve) => runs_between(curve, start.point, end.point)
       and is_finite(curve)
       and passes_in_order(curve, run, tolerance)
     :misses(worst) => 0 < worst < run.size - 1
   }
+}
 
-  if run.any(sample => is_lost_in_rounding(tolerance, sample)) { return :misses(run.size / 2) }
+// Returns the outcome, and the samples' times on the last curve tried.
+fn search(run: [Point], start: Knot, end: Knot, tolerance: F64) -> (Attempt, List<F64>) {
+  require run.size >= 3
+
+  claim is_sound(result.0, run, start, end, tolerance) and result.1.size == run.size
 
   traveled = knots.travel(run, tolerance)
   length = traveled[run.size - 1]
@@ -60,10 +81,7 @@ pub fn attempt(run: [Point], start: Knot, end: Knot, tolerance: F64) -> Attempt 
     for i in 1..run.size - 1 { times[i] = newton_step(curve, run[i], times[i]) }
     put_in_order(edit times)
 
-    if passes_samples(curve, run, times, tolerance)
-        and stays_on_path(curve, run, times, tolerance) {
-      return :fits(curve)
-    }
+    if follows(curve, run, times, tolerance) { return (:fits(curve), times) }
 
     (furthest, error) = worst_sample(curve, run, times)
     worst = furthest
@@ -71,7 +89,7 @@ pub fn attempt(run: [Point], start: Knot, end: Knot, tolerance: F64) -> Attempt 
     last_error = error
   }
 
-  :misses(worst)
+  (:misses(worst), times)
 }
 
 pub spec fn runs_between(curve: Cubic, start: Point, end: Point) -> Bool {
@@ -96,6 +114,26 @@ pub fn bridge(start: Knot, end: Knot, gap: F64, tolerance: F64) -> Cubic {
 
   // The gap overflowed.
   Cubic { ..curve, control1: start.point, control2: end.point }
+}
+
+// Returns the curve with its ends moved onto knots that are close to them, and are heading its way.
+pub fn moved_to(curve: Cubic, start: Knot, end: Knot, tolerance: F64) -> Cubic {
+  claim runs_between(result, start.point, end.point)
+
+  moved = Cubic {
+    start: start.point,
+    control1: start.point + (curve.control1 - curve.start),
+    control2: end.point + (curve.control2 - curve.end),
+    end: end.point,
+  }
+
+  with_forward_handles(moved, start.direction, end.direction, tolerance * resting_handle)
+}
+
+// Says whether the whole curve is smaller than the shortest handle that a join may have.
+pub fn is_speck(curve: Cubic, tolerance: F64) -> Bool {
+  others = [curve.control1, curve.control2, curve.end]
+  others.all(point => distance(point, curve.start) <= tolerance * resting_handle)
 }
 
 // Returns a curve that follows the knots' directions, with its control points `handle` away.
@@ -201,6 +239,20 @@ fn worst_sample(curve: Cubic, run: [Point], times: [F64]) -> (Size, F64) {
   }
 
   (worst, largest.sqrt())
+}
+
+// Checks that the curve passes each sample at its time, and keeps to the path between them.
+pub fn follows(curve: Cubic, run: [Point], times: [F64], tolerance: F64) -> Bool {
+  require times.size == run.size
+
+  passes_samples(curve, run, times, tolerance) and stays_on_path(curve, run, times, tolerance)
+}
+
+// Checks a curve that only has to lead from one sample to the next.
+pub fn takes_step(curve: Cubic, from: Point, to: Point, tolerance: F64) -> Bool {
+  curve.control1.is_finite()
+    and curve.control2.is_finite()
+    and stays_on_path(curve, [from, to], [0.0, 1.0], tolerance)
 }
 
 fn passes_samples(curve: Cubic, run: [Point], times: [F64], tolerance: F64) -> Bool {

@@ -61,3 +61,11 @@ test "a control point may be off the path by the tolerance plus a quarter of the
   arch = Cubic { start, control1: vec2(10.0, height), control2: vec2(30.0, height), end }
   expect stays_on_path(arch, [start, end], [0.0, 1.0], 1.0) == is_allowed
 }
+
+test "the timetable is that of the curve that fits, however the pen's speed changes" {
+  power = each(0.7, 1.0, 2.0)
+  run = List.filled_by(41, i => wave.at((F64(i) / 40.0).pow(power)))
+  :fits(curve) = free_attempt(run, 1.0) else panic("no curve fits")
+  times = timetable(run, knots.pinned(run, 0), knots.pinned(run, 40), 1.0)
+  expect passes_samples(curve, run, times, 1.0) and stays_on_path(curve, run, times, 1.0)
+}

@@ -63,6 +63,18 @@ pub fn attempt(widths: [F64], times: [F64], tolerance: F64) -> WidthCurve? {
   if fits(even, widths, times, tolerance) { even } else { none }
 }
 
+// Returns a ramp between the first and last widths, if all of it is within the tolerance of them
+// all.
+pub fn level(widths: [F64], tolerance: F64) -> WidthCurve? {
+  require widths.size >= 2
+
+  even = ramp(widths[0], widths[widths.size - 1])
+  is_level = widths.all(
+    width => even.least().is_near(width, tolerance) and even.greatest().is_near(width, tolerance)
+  )
+  if is_level { even } else { none }
+}
+
 // Moves the control values to where they best match the widths, though never below 0.
 fn improved(width: WidthCurve, widths: [F64], times: [F64], weights: [F64]) -> WidthCurve {
   require widths.size == times.size, weights.size == times.size

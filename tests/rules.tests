@@ -65,7 +65,7 @@ pub fn expect_close(samples: [Point], pieces: [Piece], tolerance: F64) {
 }
 
 // A range of a curve's `t`.
-data Stretch { from: F64, to: F64 }
+pub data Stretch { from: F64, to: F64 }
 
 // Our rounding differs from the package's, so a radius grows by this factor, up to four times.
 const leeway = 1.0 + 2e-10
@@ -84,7 +84,7 @@ fn halves(curve: Cubic) -> (Cubic, Cubic) {
 
 // Returns the stretches of the curve that are within `radius` of the segment from `a` to `b`, in
 // order. It halves the curve until the hull of each part is plainly inside or plainly outside.
-fn stretches_near(curve: Cubic, a: Point, b: Point, radius: F64) -> List<Stretch> {
+pub fn stretches_near(curve: Cubic, a: Point, b: Point, radius: F64) -> List<Stretch> {
   // Between these two, either answer will do, so the halving comes to an end.
   (inner, outer) = (radius * leeway, radius * leeway * leeway)
   var found = List<Stretch>()
@@ -115,17 +115,38 @@ fn stretches_near(curve: Cubic, a: Point, b: Point, radius: F64) -> List<Stretch
 pub fn follows(curve: Cubic, run: [Point], tolerance: F64) -> Bool {
   if gap(curve.start, run[0]) > tolerance * leeway { return false }
 
+  can_travel(
+    run.size,
+    i => passes_by(curve, run[i], tolerance),
+    i => { lanes_between(curve, run[i - 1], run[i], tolerance) },
+  )
+}
+
+pub fn passes_by(curve: Cubic, sample: Point, tolerance: F64) -> List<Stretch> {
+  stretches_near(curve, sample, sample, tolerance)
+}
+
+pub fn lanes_between(curve: Cubic, a: Point, b: Point, tolerance: F64) -> List<Stretch> {
+  stretches_near(curve, a, b, (tolerance + gap(a, b) / 4.0) * leeway * leeway)
+}
+
+// Says whether `t` can go from 0 to 1, never backward, and be in a pass of each sample in turn. On
+// its way to a sample, it has to keep to one of that sample's lanes.
+pub fn can_travel(
+  count: Size,
+  passes_of: fn(Size) -> List<Stretch>,
+  lanes_to: fn(Size) -> List<Stretch>,
+) -> Bool {
   // The earliest `t` of each pass by the latest sample that such a trip could have come to.
   var reached: List<F64> = [0.0]
-  for i in 1..run.size {
-    (a, b) = (run[i - 1], run[i])
-    var passes = stretches_near(curve, b, b, tolerance)
-    if i == run.size - 1 {
+  for i in 1..count {
+    var passes = passes_of(i)
+    if i == count - 1 {
       passes = passes.filter(pass => pass.to == 1.0).map(_ => Stretch { from: 1.0, to: 1.0 })
     }
 
     var next = List<F64>()
-    for lane in stretches_near(curve, a, b, (tolerance + gap(a, b) / 4.0) * leeway * leeway) {
+    for lane in lanes_to(i) {
       departure = reached.first_where(t => lane.from <= t <= lane.to) else continue
       for pass in passes {
         if departure <= pass.to and pass.from <= lane.to { next.push(max(departure, pass.from)) }
@@ -153,12 +174,15 @@ pub fn expect_clean_joins(samples: [Point], pieces: [Piece], tolerance: F64) {
     }
 
     expect gap(before.end, samples[pieces[i].first]) <= 0.8 * tolerance * (1.0 + 1e-6)
-
-    // A handle with no length would pass for one in any direction.
-    (arriving, leaving) = (before.end - before.control2, after.control1 - after.start)
-    expect arriving.dot(leaving) > 0.0
-    expect arriving.cross(leaving).atan2(arriving.dot(leaving)).abs() < 1e-6
+    expect_smooth(before, after)
   }
+}
+
+pub fn expect_smooth(before: Cubic, after: Cubic) {
+  // A handle with no length would pass for one in any direction.
+  (arriving, leaving) = (before.end - before.control2, after.control1 - after.start)
+  expect arriving.dot(leaving) > 0.0
+  expect arriving.cross(leaving).atan2(arriving.dot(leaving)).abs() < 1e-6
 }
 
 // Returns the change of heading at `b`, in degrees.

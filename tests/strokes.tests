@@ -95,3 +95,22 @@ pub fn scribble(gestures: [Gesture], jitter: Jitter, seed: Int) -> List<Point> {
 
   jittered(samples, jitter.radius, seed)
 }
+
+// How the width changes along a generated stroke.
+pub type Pressure = swelling | stepped | wandering | erratic
+
+pub fn pressed(count: Size, pressure: Pressure, seed: Int) -> List<F64> {
+  var rng = random.new(seed), width = 3.0, widths = List<F64>()
+  for i in 0..count {
+    width = match pressure {
+      :swelling => max(3.0 + 4.0 * (F64(i + seed) / 8.0).sin(), 0.0)
+      :stepped => if rng.below(8) == 0 { F64(rng.below(10)) } else { width }
+      :wandering => (width + rng.float() - 0.5).abs()
+      :erratic => 10.0 * rng.float()
+    }
+
+    widths.push(width)
+  }
+
+  widths
+}
