@@ -5,6 +5,7 @@ pub module
 must only panic explicitly
 
 import ./src/corners { Finder }
+import ./src/cuts { Stroke }
 import ./src/geometry
 import ./src/knots { Knot }
 import ./src/pieces
@@ -12,10 +13,13 @@ import ./src/promises {
   are_finite, begins_stroke, extent, is_faithful, keeps_corners, marks_only, replaces, resumes,
   stands_for,
 }
+import ./src/widths
 
 pub type Point = geometry.Point
 pub type Cubic = geometry.Cubic
 pub type Piece = pieces.Piece
+pub type WidthCurve = widths.WidthCurve
+pub type WidthPiece = cuts.WidthPiece
 
 // The last pieces of a smooth run stay provisional, since more samples may well reshape them.
 const held_back = 2
@@ -208,5 +212,101 @@ pub fn fit(points: [Point], tolerance: F64, options: Options = Options {}) -> Li
     _ = fitter.add(point)
   }
 
+  fitter.pieces()
+}
+
+// These aren't cases of Problem, so that a program with no widths needn't handle them.
+// `bad_width` has the index that the sample would have had in the stroke.
+pub type WidthProblem = bad_width_tolerance | bad_width(Size)
+
+WidthProblem is Shown {
+  fn text(self) -> Text {
+    match self {
+      :bad_width_tolerance => "the width tolerance has to be a finite number above 0"
+      :bad_width(index) => "the width of sample {index} has to be a finite number, at least 0"
+    }
+  }
+}
+
+// Fits one stroke, and the pen's width along it, while it's being drawn.
+pub type WidthFitter {
+  pub readonly width_tolerance: F64,
+
+  // The width of every sample that has been added.
+  pub readonly widths: List<F64>,
+
+  // The finished pieces, from the start of the stroke. This list is only ever added to.
+  pub readonly settled: List<WidthPiece>,
+
+  // Fits the curves and finds the corners, from the points alone.
+  line: Fitter,
+}
+  claim @widths.size == @line.samples.size
+
+// `width_tolerance` is how far the line's width may be from a sample's. It defaults to `tolerance`.
+pub fn WidthFitter.new(
+  tolerance: F64,
+  width_tolerance: F64? = none,
+  options: Options = Options {},
+) -> WidthFitter fails Problem | WidthProblem {
+  line = Fitter.new(tolerance, options)
+  chosen = width_tolerance else tolerance
+  if not (chosen.is_finite() and chosen > 0.0) { fail WidthProblem.bad_width_tolerance }
+
+  WidthFitter { width_tolerance: chosen, widths: [], settled: [], line }
+}
+
+pub fn WidthFitter.tolerance(self) -> F64 { @line.tolerance }
+
+// Returns the point of every sample that has been added.
+pub fn WidthFitter.points(self) -> [Point] { @line.samples }
+
+// Adds the stroke's next sample, and returns the pieces that it settles. Usually there are none.
+pub fn WidthFitter.add(edit self, point: Point, width: F64) -> List<WidthPiece>
+    fails Problem | WidthProblem {
+  if not point.is_finite() { fail Problem.not_finite(@widths.size) }
+  if not (width.is_finite() and width >= 0.0) { fail WidthProblem.bad_width(@widths.size) }
+
+  guides = @line.add(point)
+  @widths.push(width)
+  finished = @cut(guides)
+  @settled.extend(finished)
+  finished
+}
+
+// Returns provisional pieces for the samples after the settled ones, as if the stroke ended here.
+// They're fitted afresh on each call, so call this once for each frame that you draw.
+pub fn WidthFitter.tail(self) -> List<WidthPiece> {
+  if @widths.size == 1 { return [cuts.dot(@line.samples[0], @widths[0])] }
+  @cut(@line.tail())
+}
+
+// Returns the settled pieces and then the tail. Once the pen lifts, this is the finished stroke.
+pub fn WidthFitter.pieces(self) -> List<WidthPiece> { @settled + @tail() }
+
+// Gives widths to curves that follow the settled pieces.
+fn WidthFitter.cut(self, guides: [Piece]) -> List<WidthPiece> {
+  stroke = Stroke {
+    points: @line.samples,
+    widths: @widths,
+    tolerance: @line.tolerance,
+    width_tolerance: @width_tolerance,
+  }
+
+  cuts.cut_all(stroke, guides, @settled.last()?.ends_at_corner else true)
+}
+
+// A point of a stroke, and the pen's width there, in the same units.
+pub data WidthSample { point: Point, width: F64 }
+
+// Fits a whole stroke, and gives the same pieces as adding its samples to a WidthFitter.
+pub fn fit_with_widths(
+  samples: [WidthSample],
+  tolerance: F64,
+  width_tolerance: F64? = none,
+  options: Options = Options {},
+) -> List<WidthPiece> fails Problem | WidthProblem {
+  var fitter = WidthFitter.new(tolerance, width_tolerance, options)
+  for sample in samples { _ = fitter.add(sample.point, sample.width) }
   fitter.pieces()
 }

@@ -24,7 +24,7 @@ pub fn WidthPiece.plain(self) -> Piece {
   Piece { curve: @curve, first: @first, last: @last, ends_at_corner: @ends_at_corner }
 }
 
-pub fn with_width(piece: Piece, width: WidthCurve) -> WidthPiece {
+fn with_width(piece: Piece, width: WidthCurve) -> WidthPiece {
   Piece { curve, first, last, ends_at_corner } = piece
   WidthPiece { curve, width, first, last, ends_at_corner }
 }
@@ -39,9 +39,18 @@ data Stop { knot: Knot, time: F64 }
 // `times` has a `t` for each sample from the start's to the end's.
 data Guide { curve: Cubic, start: Stop, end: Stop, times: List<F64> }
 
-// Returns the pieces that replace one whose curve was fitted to the stroke's points.
-// `starts_freely` says that it begins the stroke or follows a corner.
-pub fn cut(stroke: Stroke, piece: Piece, starts_freely: Bool) -> List<WidthPiece> {
+// Returns the pieces that replace those whose curves were fitted to the stroke's points.
+// `starts_freely` says that they begin the stroke or follow a corner.
+pub fn cut_all(stroke: Stroke, guides: [Piece], starts_freely: Bool) -> List<WidthPiece> {
+  var parts = List<WidthPiece>()
+  for guide in guides {
+    parts.append(cut(stroke, guide, parts.last()?.ends_at_corner else starts_freely))
+  }
+
+  parts
+}
+
+fn cut(stroke: Stroke, piece: Piece, starts_freely: Bool) -> List<WidthPiece> {
   require piece.first < piece.last < stroke.points.size
 
   guide = guide_for(stroke, piece, starts_freely)
@@ -195,4 +204,14 @@ fn fitted_at(stroke: Stroke, piece: Piece, times: [F64]) -> WidthPiece? {
 
   width = try widths.attempt(stroke.widths[piece.first..=piece.last], times, stroke.width_tolerance)
   with_width(piece, width)
+}
+
+// Returns the piece for a stroke that has only one sample.
+pub fn dot(point: Point, width: F64) -> WidthPiece {
+  with_width(pieces.dot(point), WidthCurve {
+    start: width,
+    control1: width,
+    control2: width,
+    end: width,
+  })
 }

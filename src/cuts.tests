@@ -5,11 +5,7 @@ import ../tests/width_rules { is_spot }
 
 fn cut_stroke(points: [Point], drawn: [F64]) -> List<WidthPiece> {
   stroke = Stroke { points, widths: drawn, tolerance: 1.0, width_tolerance: 0.25 }
-  var parts = List<WidthPiece>()
-  for piece in strokefit.fit(points, 1.0) {
-    parts.append(cut(stroke, piece, parts.last()?.ends_at_corner else true))
-  }
-
+  parts = cut_all(stroke, strokefit.fit(points, 1.0), true)
   width_rules.expect_all(points, drawn, parts, 1.0, 0.25)
   parts
 }

@@ -1,10 +1,13 @@
 // The rules for widths in NOTES.md, checked the slow and plain way, as rules.tests does the others.
 
 import arrays
-import strokefit { Cubic, Piece, Point }
-import ../src/cuts { WidthPiece }
+import strokefit { Cubic, Piece, Point, WidthPiece, WidthSample }
 import ./rules { Stretch }
 import ./strokes { point }
+
+pub fn paired(points: [Point], widths: [F64]) -> List<WidthSample> {
+  List.filled_by(points.size, i => WidthSample { point: points[i], width: widths[i] })
+}
 
 pub fn plain(pieces: [WidthPiece]) -> List<Piece> { pieces.map(piece => piece.plain()) }
 

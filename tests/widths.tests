@@ -1,0 +1,165 @@
+// Strokes with widths. The tolerance is 0.5 and the width tolerance 0.25, unless a test says not.
+
+import strokefit {
+  Options, Piece, Point, Problem, WidthFitter, WidthPiece, WidthProblem, WidthSample, fit,
+  fit_with_widths,
+}
+import ./strokes { Gestures, Jitter, Pressure, point, polyline, pressed, scribble }
+import ./width_rules { paired, plain, values }
+
+// Fits a stroke both live and whole, and checks every rule.
+fn checked(points: [Point], widths: [F64]) -> List<WidthPiece> {
+  var fitter = WidthFitter.new(0.5, 0.25), drawn = List<WidthPiece>()
+  for i, spot in points { drawn.append(fitter.add(spot, widths[i])) }
+  pieces = drawn + fitter.tail()
+  expect pieces == fit_with_widths(paired(points, widths), 0.5, 0.25)
+  width_rules.expect_all(points, widths, pieces, 0.5, 0.25)
+  pieces
+}
+
+fn settled_before_the_last(points: [Point], widths: [F64]) -> List<WidthPiece> {
+  var fitter = WidthFitter.new(0.5, 0.25)
+  for i in 0..points.size - 1 { _ = fitter.add(points[i], widths[i]) }
+  fitter.settled
+}
+
+fn line_to(last: Size) -> List<Point> { List.filled_by(last + 1, i => point(F64(i), 0.0)) }
+
+fn by_index(last: Size, width_of: fn(F64) -> F64) -> List<F64> {
+  List.filled_by(last + 1, i => width_of(F64(i)))
+}
+
+// Returns the line's point and width at many places along it.
+fn traced(pieces: [WidthPiece]) -> List<WidthSample> {
+  pieces.flat_map(piece => List.filled_by(1001, i => {
+    WidthSample { point: piece.curve.at(F64(i) / 1000.0), width: piece.width.at(F64(i) / 1000.0) }
+  }))
+}
+
+fn corners_of(pieces: [Piece]) -> List<Size> {
+  pieces.filter(piece => piece.ends_at_corner).map(piece => piece.last)
+}
+
+test "a width that rises evenly is one piece" {
+  [piece] = checked(line_to(100), by_index(100, i => 2.0 + 0.08 * i)) else panic("expected one")
+  expect piece.first == 0 and piece.last == 100
+  expect piece.width.at(0.0) == 2.0 and piece.width.at(1.0) == 10.0
+  middle = traced([piece]).first_where(place => place.point.x >= 50.0) else panic("it's too short")
+  expect middle.width.is_near(6.0, 0.4)
+}
+
+test "a stroke that tapers in and out keeps its body" {
+  widths = by_index(200, i => min(min(i, 200.0 - i), 20.0) / 2.0)
+  pieces = checked(line_to(200), widths)
+  expect pieces.size <= 8 and corners_of(plain(pieces)).is_empty()
+  expect pieces[0].width.at(0.0) == 0.0 and pieces[pieces.size - 1].width.at(1.0) == 0.0
+  expect traced(pieces).all(place => 0.0 <= place.width <= 10.25)
+
+  samples = paired(line_to(200), widths)
+  expect fit_with_widths(samples, 0.5) == fit_with_widths(samples, 0.5, 0.5)
+}
+
+test "a corner has exactly its sample's width" {
+  points = polyline([point(0.0, 0.0), point(50.0, 0.0), point(50.0, 50.0)], 50)
+  widths = by_index(100, i => 7.0 - (i - 50.0).abs() / 10.0)
+  [before, after] = checked(points, widths) else panic("expected two pieces")
+  expect (before.first, before.last, before.ends_at_corner) == (0, 50, true)
+  expect (after.first, after.last, after.ends_at_corner) == (50, 100, false)
+  expect before.width.at(1.0) == 7.0 and after.width.at(0.0) == 7.0
+  expect settled_before_the_last(points, widths) == [before]
+}
+
+test "a pen that presses without moving leaves a blot" {
+  points = line_to(50) + List.filled(8, point(50.0, 0.0)) + line_to(100)[51..]
+  blot = [4.0, 6.0, 8.0, 10.0, 8.0, 6.0, 4.0, 2.0]
+  pieces = checked(points, List.filled(51, 2.0) + blot + List.filled(50, 2.0))
+  places = traced(pieces)
+  expect places.any(place => place.width >= 9.75 and (place.point - points[50]).length() <= 0.5)
+  expect places.all(place => 48.0 <= place.point.x <= 52.0 or place.width.is_near(2.0, 0.25))
+  expect corners_of(plain(pieces)).is_empty()
+}
+
+test "a tap swells and fades, one sample is a dot, and none give no pieces" {
+  spot = point(5.0, 5.0)
+  places = traced(checked([spot; 3], [1.0, 6.0, 0.0]))
+  expect places[0] == WidthSample { point: spot, width: 1.0 }
+  expect places[places.size - 1] == WidthSample { point: spot, width: 0.0 }
+  expect 5.75 <= (places.map(place => place.width).max() else 0.0) <= 6.25
+
+  [dot] = checked([spot], [3.0]) else panic("expected one piece")
+  expect values(dot) == [3.0; 4] and [dot.plain()] == fit([spot], 0.5)
+  expect checked([], []).is_empty()
+}
+
+test "a step in the width doesn't ring, and noise is smoothed away" {
+  pieces = checked(line_to(100), by_index(100, i => if i <= 50.0 { 1.0 } else { 9.0 }))
+  expect traced(pieces).all(place => 0.75 <= place.width <= 9.25)
+  expect corners_of(plain(pieces)).is_empty()
+  expect checked(line_to(100), List.filled_by(101, i => [4.9, 5.1][i % 2])).size == 1
+}
+
+test "a bad width is refused by its index, and leaves the stroke as it was" {
+  var fitter = WidthFitter.new(0.5, 0.25)
+  for spot in line_to(2) { _ = fitter.add(spot, 1.0) }
+  bad = each(-1.0, F64.infinity(), F64.nan())
+  expect fitter.add(point(3.0, 0.0), bad) fails WidthProblem.bad_width(3)
+  expect fitter.add(point(F64.nan(), 0.0), bad) fails Problem.not_finite(3)
+  expect fitter.points() == line_to(2) and fitter.widths == [1.0; 3]
+
+  _ = fitter.add(point(3.0, 0.0), 2.0)
+  expect fitter.pieces() == checked(line_to(3), [1.0, 1.0, 1.0, 2.0])
+  samples = paired(line_to(3), [1.0, 1.0, 1.0, bad])
+  expect fit_with_widths(samples, 0.5) fails WidthProblem.bad_width(3)
+}
+
+test "a bad tolerance of either kind is refused" {
+  bad = each(0.0, -1.0, F64.infinity(), F64.nan())
+  expect WidthFitter.new(0.5, bad) fails WidthProblem.bad_width_tolerance
+  expect fit_with_widths([], 0.5, bad) fails WidthProblem.bad_width_tolerance
+  expect WidthFitter.new(bad) fails Problem.bad_tolerance
+}
+
+test "a problem with a width says what's wrong" {
+  expect "{WidthProblem.bad_width(3)}"
+    == "the width of sample 3 has to be a finite number, at least 0"
+  expect "{WidthProblem.bad_width_tolerance}"
+    == "the width tolerance has to be a finite number above 0"
+}
+
+test "any scribble keeps the rules, with the corners that it has without widths" (
+  gestures: Gestures,
+  jitter: Jitter,
+  pressure: Pressure,
+  seed: u8,
+) {
+  points = scribble(gestures, jitter, seed)
+  widths = pressed(points.size, pressure, seed)
+  options = each(Options {}, Options { corner_angle: none })
+  pieces = fit_with_widths(paired(points, widths), 1.0, 0.25, options)
+  width_rules.expect_all(points, widths, pieces, 1.0, 0.25)
+  expect corners_of(plain(pieces)) == corners_of(fit(points, 1.0, options))
+}
+
+test "a width that never changes leaves the curves and ranges as they'd be without it" (
+  gestures: Gestures,
+  jitter: Jitter,
+  seed: u8,
+) {
+  points = scribble(gestures, jitter, seed)
+  (width, width_tolerance) = each((0.0, 0.25), (3.3, 0.25), (3.3, 5e-324), (F64.max_value(), 1.0))
+  pieces = fit_with_widths(paired(points, List.filled(points.size, width)), 1.0, width_tolerance)
+  expect plain(pieces) == fit(points, 1.0)
+  expect pieces.all(piece => values(piece) == [width; 4])
+}
+
+// This only builds while Problem, Options and Piece have nothing in them for widths.
+test "a program that gives no widths can name every case and field that it meets" {
+  match Problem.bad_tolerance {
+    :bad_tolerance | :bad_corner_angle | :bad_corner_reach | :not_finite(_) => {}
+  }
+
+  Options { corner_angle, corner_reach } = Options {}
+  pieces = fit(line_to(9), 0.5, Options { corner_angle, corner_reach })
+  Piece { curve, first, last, ends_at_corner } = pieces[0]
+  expect pieces == [Piece { curve, first, last, ends_at_corner }]
+}
