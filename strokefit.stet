@@ -187,6 +187,9 @@ pub fn Fitter.pieces(self) -> List<Piece> {
   @settled + @tail()
 }
 
+// Settles pieces that were cut from the start of the tail. The next curve carries on from them.
+fn Fitter.settle(edit self, finished: [Piece]) { @settled.extend(finished) }
+
 // Returns the knot where the settled pieces end.
 fn anchor(samples: [Point], settled: [Piece]) -> Knot {
   require samples.size > 0
@@ -240,6 +243,9 @@ pub type WidthFitter {
 
   // Fits the curves and finds the corners, from the points alone.
   line: Fitter,
+
+  // We next look for finished cuts when the corners have been decided up to this sample.
+  next_review: Size = 0,
 }
   claim @widths.size == @line.samples.size
 
@@ -271,6 +277,30 @@ pub fn WidthFitter.add(edit self, point: Point, width: F64) -> List<WidthPiece>
   @widths.push(width)
   finished = @cut(guides)
   @settled.extend(finished)
+  if not finished.is_empty() { @next_review = 0 }
+
+  if @line.finder.decided() > @next_review { finished + @review() } else { finished }
+}
+
+// Settles the tail up to its last finished cut, and returns those pieces. A straight line is one
+// curve for as long as it lasts, so they can't wait for the curve to settle.
+fn WidthFitter.review(edit self) -> List<WidthPiece> {
+  (guides, decided) = (@line.tail(), @line.finder.decided())
+  var finished = @cut(guides)
+
+  // We stop at a join that only the width needs, so that a steady width changes no curve. A spot
+  // won't do, since it has no direction for the next curve to take.
+  curve_ends = Set.of(guides.map(guide => guide.last))
+  last_cut = finished[..max(finished.size - held_back, 0)].find_last_where(
+    piece => piece.last <= decided and not curve_ends.has(piece.last) and not piece.is_spot()
+  )
+  finished.truncate((last_cut else -1) + 1)
+
+  @line.settle(finished.map(piece => piece.plain()))
+  @settled.extend(finished)
+
+  // As in Fitter.add, waiting keeps the total work in proportion to the stroke.
+  @next_review = decided + (decided - (@settled.last()?.last else 0)) / 4
   finished
 }
 

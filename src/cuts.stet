@@ -24,6 +24,11 @@ pub fn WidthPiece.plain(self) -> Piece {
   Piece { curve: @curve, first: @first, last: @last, ends_at_corner: @ends_at_corner }
 }
 
+// Says whether the piece is part of a blot, and doesn't move at all.
+pub fn WidthPiece.is_spot(self) -> Bool {
+  [@curve.control1, @curve.control2, @curve.end].all(point => point == @curve.start)
+}
+
 fn with_width(piece: Piece, width: WidthCurve) -> WidthPiece {
   Piece { curve, first, last, ends_at_corner } = piece
   WidthPiece { curve, width, first, last, ends_at_corner }

@@ -4,7 +4,8 @@ import strokefit {
   Options, Piece, Point, Problem, WidthFitter, WidthPiece, WidthProblem, WidthSample, fit,
   fit_with_widths,
 }
-import ./strokes { Gestures, Jitter, Pressure, point, polyline, pressed, scribble }
+import ./rules
+import ./strokes { Gestures, Jitter, Pressure, circle, point, polyline, pressed, scribble }
 import ./width_rules { paired, plain, values }
 
 // Fits a stroke both live and whole, and checks every rule.
@@ -96,6 +97,50 @@ test "a step in the width doesn't ring, and noise is smoothed away" {
   expect traced(pieces).all(place => 0.75 <= place.width <= 9.25)
   expect corners_of(plain(pieces)).is_empty()
   expect checked(line_to(100), List.filled_by(101, i => [4.9, 5.1][i % 2])).size == 1
+}
+
+test "pieces that only the width needs settle as the stroke goes on" {
+  (points, widths) = (line_to(2000), by_index(2000, i => 5.0 + 3.0 * (i / 16.0).sin()))
+  expect checked(points, widths).size <= 100
+  expect settled_before_the_last(points, widths).last() is some(piece) and piece.last >= 1500
+
+  steady = checked(points, List.filled(2001, 5.0))
+  expect steady.size == 1 and plain(steady) == fit(points, 0.5)
+}
+
+test "they settle promptly after a corner, however long the line before it was" {
+  points = line_to(4000) + List.filled_by(300, i => point(4000.0, F64(i + 1)))
+  widths = by_index(4300, i => 5.0 + 3.0 * (max(i - 4000.0, 0.0) / 8.0).sin())
+  expect settled_before_the_last(points, widths).last() is some(piece) and piece.last >= 4150
+}
+
+test "the line leaves a blot as it arrived, wherever the blot falls among the settling pieces" {
+  (arc, at) = (circle(200, 60.0), each(40..70))
+  points = arc[..at] + List.filled(12, arc[at]) + arc[at..100]
+  widths = List.filled(at, 2.0) + pressed(12, :erratic, at) + List.filled(100 - at, 2.0)
+  expect checked(points, widths).any(width_rules.is_spot)
+}
+
+test "after every sample, the stroke is covered and what had settled is unchanged" (
+  gestures: Gestures,
+  jitter: Jitter,
+  pressure: Pressure,
+  seed: u8,
+) {
+  points = scribble(gestures, jitter, seed)
+  widths = pressed(points.size, pressure, seed)
+  var fitter = WidthFitter.new(1.0, 0.25), drawn = List<WidthPiece>()
+  for i, spot in points {
+    drawn.append(fitter.add(spot, widths[i]))
+    expect fitter.settled == drawn
+    pieces = drawn + fitter.tail()
+    rules.expect_covered(points[..=i], plain(pieces))
+    width_rules.expect_clean_joins(points, pieces, 1.0)
+    width_rules.expect_sound_widths(widths, pieces)
+  }
+
+  expect fitter.pieces() == drawn + fitter.tail()
+  expect fitter.pieces() == fit_with_widths(paired(points, widths), 1.0, 0.25)
 }
 
 test "a bad width is refused by its index, and leaves the stroke as it was" {
