@@ -127,7 +127,10 @@ fn one_step(stroke: Stroke, guide: Guide, from: Stop) -> (WidthPiece, Stop) {
 
   var piece = part_between(stroke, guide, from, to)
   (before, after) = (stroke.points[first], stroke.points[piece.last])
-  if not one_curve.takes_step(piece.curve, before, after, stroke.tolerance) {
+
+  // The guide may waver inside a patch of jitter, and a bridge's long handles would make a hook of
+  // that. So we keep the guide's own shape wherever it's near enough.
+  if not one_curve.stays_near(piece.curve, before, after, stroke.tolerance) {
     piece.curve = one_curve.bridge(from.knot, to.knot, distance(before, after), stroke.tolerance)
   }
 

@@ -248,13 +248,6 @@ pub fn follows(curve: Cubic, run: [Point], times: [F64], tolerance: F64) -> Bool
   passes_samples(curve, run, times, tolerance) and stays_on_path(curve, run, times, tolerance)
 }
 
-// Checks a curve that only has to lead from one sample to the next.
-pub fn takes_step(curve: Cubic, from: Point, to: Point, tolerance: F64) -> Bool {
-  curve.control1.is_finite()
-    and curve.control2.is_finite()
-    and stays_on_path(curve, [from, to], [0.0, 1.0], tolerance)
-}
-
 fn passes_samples(curve: Cubic, run: [Point], times: [F64], tolerance: F64) -> Bool {
   require times.size == run.size
 
@@ -305,15 +298,21 @@ fn stays_on_path(curve: Cubic, run: [Point], times: [F64], tolerance: F64) -> Bo
 
   for i in 1..run.size {
     (from, to) = (run[i - 1], run[i])
-    room = tolerance + max_bulge * distance(from, to)
     section = curve.section(times[i - 1], times[i])
-    for control in [section.control1, section.control2] {
-      if not is_within(control, nearest_on_segment(control, from, to), room) { return false }
-    }
-
+    if not stays_near(section, from, to, tolerance) { return false }
     if distance(from, to) > min_stride * tolerance and not heads_along(section, to - from) {
       return false
     }
+  }
+
+  true
+}
+
+// Checks that a curve from one sample to the next doesn't swing out.
+pub fn stays_near(curve: Cubic, from: Point, to: Point, tolerance: F64) -> Bool {
+  room = tolerance + max_bulge * distance(from, to)
+  for control in [curve.control1, curve.control2] {
+    if not is_within(control, nearest_on_segment(control, from, to), room) { return false }
   }
 
   true

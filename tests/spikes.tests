@@ -1,8 +1,9 @@
 // Where the pen only turned gently, the line has no spike, hook or loop.
 
-import strokefit { Point, fit }
+import strokefit { Point, fit, fit_with_widths }
 import ./rules
-import ./strokes { flourish, jittered, point, with_pauses }
+import ./strokes { Pressure, flourish, jittered, point, pressed, with_pauses }
+import ./width_rules { paired, plain }
 
 fn expect_no_spikes(samples: [Point]) {
   pieces = fit(samples, 1.0)
@@ -31,4 +32,20 @@ test "a pause at the end of a quick stroke doesn't leave a hook" {
 
 test "no quick, gentle stroke has a hook where the pen paused" (seed: u16) {
   expect_no_spikes(jittered(with_pauses(flourish(seed), seed), each(0.0, 0.1, 0.5), seed))
+}
+
+fn expect_no_spikes_with_widths(seed: Int, jitter: F64, pressure: Pressure) {
+  points = jittered(with_pauses(flourish(seed), seed), jitter, seed)
+  widths = pressed(points.size, pressure, seed)
+  pieces = fit_with_widths(paired(points, widths), 1.0, 0.25)
+  width_rules.expect_all(points, widths, pieces, 1.0, 0.25)
+  expect rules.sharpest_turn(plain(pieces), 2.0) < 90.0
+}
+
+test "a cut in a pause's jitter doesn't leave a hook" {
+  expect_no_spikes_with_widths(each(111, 1853, 1890, 2171, 2416, 3198), 0.5, each(Pressure.all))
+}
+
+test "no quick, gentle stroke has a hook, whatever its widths" (seed: u16, pressure: Pressure) {
+  expect_no_spikes_with_widths(seed, each(0.0, 0.1, 0.5), pressure)
 }
