@@ -1,8 +1,10 @@
 // Coordinates and tolerances at the edges of what a float can hold.
 
-import strokefit { Cubic, Options, Piece, Point, fit }
+import arrays
+import strokefit { Cubic, Options, Piece, Point, WidthCurve, WidthPiece, fit, fit_with_widths }
 import ./rules
-import ./strokes { jittered, point, polyline, waves, with_pauses }
+import ./strokes { Pressure, jittered, point, polyline, pressed, waves, with_pauses }
+import ./width_rules { paired, values }
 
 fn is_finite(piece: Piece) -> Bool {
   [piece.curve.start, piece.curve.control1, piece.curve.control2, piece.curve.end].all(
@@ -118,4 +120,61 @@ test "the tolerance is met where the coordinates are as large as a time in milli
 test "the tolerance is met however little of it the coordinates' rounding leaves" (seed: u8) {
   tolerance = each(1e-6, 1.0)
   expect_close_at(tolerance * each(1e12, 1e13, 1e14, 2.7e14, -2.7e14, 1e15), tolerance, seed)
+}
+
+test "any finite samples get finite curves and widths that cover them" (
+  drawn: List<(Coordinate, Coordinate, Magnitude)>,
+) {
+  points = drawn.map(((x, y, _)) => point(x.value(), y.value()))
+  widths = drawn.map(((_, _, width)) => magnitudes[width])
+  (tolerance, width_tolerance) = (magnitudes[each(1..9)], magnitudes[each(1, 4, 8)])
+  pieces = fit_with_widths(paired(points, widths), tolerance, width_tolerance)
+  rules.expect_covered(points, width_rules.plain(pieces))
+  width_rules.expect_sound_widths(widths, pieces)
+  expect width_rules.plain(pieces).all(is_finite)
+  expect pieces.all(piece => [0.1, 0.5, 0.7].all(t => 0.0 <= piece.width.at(t) < F64.infinity()))
+}
+
+test "the units of the points and of the widths don't matter" {
+  (unit, width_unit) = (1.0.ldexp(each(-400, 0, 400)), 1.0.ldexp(each(-1000, 0, 1000)))
+  (points, widths) = (waves_then_corner(), pressed(230, :swelling, 1))
+  samples = paired(points.map(at => at * unit), widths.map(width => width * width_unit))
+  scaled = fit_with_widths(samples, unit, 0.25 * width_unit)
+  unscaled = fit_with_widths(paired(points, widths), 1.0, 0.25)
+  expect scaled.map(piece => piece.last) == unscaled.map(piece => piece.last)
+}
+
+test "a stroke with widths that's far from the origin fits as well" {
+  points = waves_then_corner().map(sample => sample + point(1e7, -1e7))
+  widths = pressed(points.size, each(Pressure.all), 1)
+  pieces = fit_with_widths(paired(points, widths), 1.0, 0.25)
+  width_rules.expect_all(points, widths, pieces, 1.0, 0.25)
+}
+
+test "blots leave every join smooth at any tolerance" (
+  cells: List<(Cell, Cell)>,
+  pressure: Pressure,
+  seed: u8,
+) {
+  points = with_pauses(cells.map(((x, y)) => point(F64(x), F64(y))), seed)
+  widths = pressed(points.size, pressure, seed)
+  tolerance = each(0.01, 1e-6, 1e-30, 5e-324)
+  options = each(Options {}, Options { corner_angle: none })
+  pieces = fit_with_widths(paired(points, widths), tolerance, 0.25, options)
+  rules.expect_covered(points, width_rules.plain(pieces))
+  rules.expect_close(points, width_rules.plain(pieces), tolerance)
+  width_rules.expect_clean_joins(points, pieces, tolerance)
+  width_rules.expect_no_idle_pieces(points, widths, pieces)
+}
+
+// The check takes the offset off again, which is exact, so that its own rounding can't matter.
+test "the width tolerance is met however little of it the widths' rounding leaves" (seed: u8) {
+  offset = each(1e12, 1e13, 1e14, 1e15)
+  points = waves(60, 0.5)
+  widths = pressed(60, each(Pressure.swelling, :wandering), seed).map(width => width + offset)
+  for piece in fit_with_widths(paired(points, widths), 1.0, 0.25) {
+    [start, control1, control2, end] = arrays.map(values(piece), value => value - offset)
+    lowered = WidthPiece { ..piece, width: WidthCurve { start, control1, control2, end } }
+    expect width_rules.follows(lowered, points, widths.map(width => width - offset), 1.0, 0.25)
+  }
 }

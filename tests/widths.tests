@@ -1,11 +1,15 @@
 // Strokes with widths. The tolerance is 0.5 and the width tolerance 0.25, unless a test says not.
 
+import random
 import strokefit {
   Options, Piece, Point, Problem, WidthFitter, WidthPiece, WidthProblem, WidthSample, fit,
   fit_with_widths,
 }
 import ./rules
-import ./strokes { Gestures, Jitter, Pressure, circle, point, polyline, pressed, scribble }
+import ./strokes {
+  Gestures, Jitter, Pressure, circle, jittered, point, polyline, pressed, scribble, waves,
+  with_pauses,
+}
 import ./width_rules { paired, plain, values }
 
 // Fits a stroke both live and whole, and checks every rule.
@@ -195,6 +199,40 @@ test "a width that never changes leaves the curves and ranges as they'd be witho
   pieces = fit_with_widths(paired(points, List.filled(points.size, width)), 1.0, width_tolerance)
   expect plain(pieces) == fit(points, 1.0)
   expect pieces.all(piece => values(piece) == [width; 4])
+}
+
+test "samples in no order at all keep the rules" (cells: List<(i8, i8, u8)>, seed: u8) {
+  // Each sample is repeated, with its width, up to twice.
+  points = with_pauses(cells.map(((x, y, _)) => point(F64(x), F64(y))), seed)
+  widths = with_pauses(cells.map(((_, _, width)) => point(F64(width), 0.0)), seed).map(at => at.x)
+  (tolerance, width_tolerance) = (each(0.01, 1.0, 40.0), each(0.01, 20.0))
+  options = each(Options {}, Options { corner_angle: none })
+  pieces = fit_with_widths(paired(points, widths), tolerance, width_tolerance, options)
+  width_rules.expect_all(points, widths, pieces, tolerance, width_tolerance)
+}
+
+// Moves each width by up to half the width tolerance, and often by just that much.
+fn noisy(widths: [F64], seed: Int) -> List<F64> {
+  var rng = random.new(seed), moved = List<F64>()
+  for width in widths {
+    moved.push(width + (0.4 * rng.float() - 0.2).clamp(-0.125, 0.125))
+  }
+
+  moved
+}
+
+test "noise on a steady width takes no more pieces" (gestures: Gestures, jitter: Jitter, seed: u8) {
+  points = scribble(gestures, jitter, seed)
+  pieces = fit_with_widths(paired(points, noisy(List.filled(points.size, 5.0), seed)), 0.5, 0.25)
+  expect plain(pieces) == fit(points, 0.5)
+}
+
+test "a noisy swell takes few pieces, whether the pen writes, crawls or rests" (seed: u8) {
+  path = each(waves(600, 3.0), line_to(599).map(at => at * 0.05), List.filled(600, point(0.0, 0.0)))
+  widths = noisy(by_index(599, i => 5.0 + 3.0 * (i / 16.0).sin()), seed)
+
+  // The width turns twelve times.
+  expect fit_with_widths(paired(jittered(path, 0.25, seed), widths), 0.5, 0.25).size <= 20
 }
 
 // This only builds while Problem, Options and Piece have nothing in them for widths.
