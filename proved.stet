@@ -1,8 +1,11 @@
 // Claims that belong to no one function: how calls compare, and that the geometry which the other
 // claims are stated in is right.
 
-import ./src/promises { bezier, is_short }
-import ./strokefit { Fitter, Options, Piece, Point, Problem, fit }
+import ./src/promises { bezier, goes_between, is_as_wide, is_level, is_short, is_width }
+import ./strokefit {
+  Fitter, Options, Piece, Point, Problem, WidthCurve, WidthFitter, WidthPiece, WidthProblem,
+  WidthSample, fit, fit_with_widths,
+}
 
 // Returns what a drawing app has painted when the pen lifts: each piece that `add` gave it, and
 // then the tail.
@@ -15,6 +18,25 @@ pub fn painted(points: [Point], tolerance: F64, options: Options) -> List<Piece>
     invariant identical(fitter, fit.after(at).fitter)
 
     canvas.append(fitter.add(point))
+  }
+
+  canvas + fitter.tail()
+}
+
+pub fn painted_with_widths(
+  samples: [WidthSample],
+  tolerance: F64,
+  width_tolerance: F64?,
+  options: Options,
+) -> List<WidthPiece> fails Problem | WidthProblem {
+  claim same as fit_with_widths
+
+  var fitter = WidthFitter.new(tolerance, width_tolerance, options), canvas = List<WidthPiece>()
+  for at, sample in samples {
+    invariant identical(canvas, fitter.settled)
+    invariant identical(fitter, fit_with_widths.after(at).fitter)
+
+    canvas.append(fitter.add(sample.point, sample.width))
   }
 
   canvas + fitter.tail()
@@ -50,4 +72,22 @@ pub proof fn is_short_follows_pythagoras(x: F64, y: F64, limit: F64) {
 
   claim if is_short(x, y, limit) { x * x + y * y <= limit * limit * (1.0 + 1e-13) }
   claim if not is_short(x, y, limit) { x * x + y * y >= limit * limit * (1.0 - 1e-13) }
+}
+
+// Whatever `t` a caller asks for, the width is never negative or infinite, and it's exact at the
+// ends.
+pub proof fn a_width_is_sound_all_along(width: WidthCurve, t: F64) {
+  require goes_between(width, width.start, width.end), 0.0 <= t <= 1.0
+
+  claim is_width(width.at(t))
+  claim width.at(0.0) == width.start and width.at(1.0) == width.end
+
+  bezier_meets_its_ends(width.start, width.control1, width.control2, width.end)
+}
+
+// This is why a level width needs no times of its own.
+pub proof fn a_level_width_suits_any_time(width: WidthCurve, drawn: F64, tolerance: F64, t: F64) {
+  require goes_between(width, width.start, width.end), is_width(drawn), 0.0 <= t <= 1.0
+
+  claim if is_level(width, [drawn], tolerance) { is_as_wide(width.at(t), drawn, tolerance) }
 }

@@ -10,8 +10,9 @@ import ./src/geometry
 import ./src/knots { Knot }
 import ./src/pieces
 import ./src/promises {
-  are_finite, begins_stroke, extent, is_faithful, keeps_corners, marks_only, replaces, resumes,
-  stands_for,
+  all_keep_widths, are_finite, are_widths, begins_stroke, extent, is_faithful, is_unbroken,
+  is_width, refinements_join, refining_keeps_corners, widths_are_still_kept, keeps_corners,
+  marks_only, refines, replaces, resumes, shapes, stands_for,
 }
 import ./src/widths
 
@@ -188,7 +189,14 @@ pub fn Fitter.pieces(self) -> List<Piece> {
 }
 
 // Settles pieces that were cut from the start of the tail. The next curve carries on from them.
-fn Fitter.settle(edit self, finished: [Piece]) { @settled.extend(finished) }
+fn Fitter.settle(edit self, finished: [Piece]) {
+  proved require begins_stroke(@settled + finished, @samples, @tolerance)
+  proved require marks_only(finished, @finder.found) and extent(finished) <= @finder.decided()
+
+  claim identical(self, Fitter { ..old self, settled: old @settled + finished })
+
+  @settled.extend(finished)
+}
 
 // Returns the knot where the settled pieces end.
 fn anchor(samples: [Point], settled: [Piece]) -> Knot {
@@ -247,7 +255,31 @@ pub type WidthFitter {
   // We next look for finished cuts when the corners have been decided up to this sample.
   next_review: Size = 0,
 }
-  claim @widths.size == @line.samples.size
+  claim @widths.size == @line.samples.size and are_widths(@widths)
+  claim refines(shapes(@settled), @line.settled, @line.samples, @line.tolerance)
+  claim all_keep_widths(@settled, stroke(@line, @widths, @width_tolerance))
+
+  // A settled piece never changes, in shape or in width, whichever method is called.
+  claim every pub method {
+    @settled.size >= old @settled.size and identical(@settled[..old @settled.size], old @settled)
+  }
+
+  // Nor do the tolerances and the options.
+  claim every pub method {
+    identical(@width_tolerance, old @width_tolerance)
+      and identical(@line.tolerance, old @line.tolerance)
+      and identical(@line.finder.rule, old @line.finder.rule)
+  }
+
+fn stroke(line: Fitter, drawn: [F64], width_tolerance: F64) -> Stroke {
+  require drawn.size == line.samples.size
+
+  Stroke { points: line.samples, widths: drawn, tolerance: line.tolerance, width_tolerance }
+}
+
+pub spec fn are_valid_for_widths(tolerance: F64, width_tolerance: F64?, options: Options) -> Bool {
+  are_valid(tolerance, options) and 0.0 < (width_tolerance else tolerance) < F64.infinity()
+}
 
 // `width_tolerance` is how far the line's width may be from a sample's. It defaults to `tolerance`.
 pub fn WidthFitter.new(
@@ -255,6 +287,14 @@ pub fn WidthFitter.new(
   width_tolerance: F64? = none,
   options: Options = Options {},
 ) -> WidthFitter fails Problem | WidthProblem {
+  claim succeeds == are_valid_for_widths(tolerance, width_tolerance, options)
+  claim if succeeds {
+    identical(result.tolerance(), tolerance)
+      and identical(result.width_tolerance, width_tolerance else tolerance)
+      and result.widths.is_empty()
+      and result.line.has_corners_off() == (options.corner_angle is none)
+  }
+
   line = Fitter.new(tolerance, options)
   chosen = width_tolerance else tolerance
   if not (chosen.is_finite() and chosen > 0.0) { fail WidthProblem.bad_width_tolerance }
@@ -270,12 +310,26 @@ pub fn WidthFitter.points(self) -> [Point] { @line.samples }
 // Adds the stroke's next sample, and returns the pieces that it settles. Usually there are none.
 pub fn WidthFitter.add(edit self, point: Point, width: F64) -> List<WidthPiece>
     fails Problem | WidthProblem {
+  claim succeeds == (point.is_finite() and is_width(width))
+  claim if succeeds {
+    identical(@line.samples, old @line.samples + [point])
+      and identical(@widths, old @widths + [width])
+      and identical(@settled, old @settled + result)
+  } else {
+    identical(self, old self)
+  }
+
   if not point.is_finite() { fail Problem.not_finite(@widths.size) }
   if not (width.is_finite() and width >= 0.0) { fail WidthProblem.bad_width(@widths.size) }
 
+  spec before = @line.settled
+  spec earlier = stroke(@line, @widths, @width_tolerance)
   guides = @line.add(point)
   @widths.push(width)
-  finished = @cut(guides)
+  proof widths_are_still_kept(@settled, earlier, stroke(@line, @widths, @width_tolerance))
+  prove refines(shapes(@settled), before, @line.samples, @line.tolerance)
+  finished = cuts.cut_all(stroke(@line, @widths, @width_tolerance), guides, is_free_after(@settled))
+  proof refinements_join(@settled, before, finished, guides, @line.samples, @line.tolerance)
   @settled.extend(finished)
   if not finished.is_empty() { @next_review = 0 }
 
@@ -285,18 +339,29 @@ pub fn WidthFitter.add(edit self, point: Point, width: F64) -> List<WidthPiece>
 // Settles the tail up to its last finished cut, and returns those pieces. A straight line is one
 // curve for as long as it lasts, so they can't wait for the curve to settle.
 fn WidthFitter.review(edit self) -> List<WidthPiece> {
+  require @widths.size > 1
+
+  claim identical(@settled, old @settled + result)
+  claim identical(@line, Fitter { ..old @line, settled: @line.settled })
+
   (guides, decided) = (@line.tail(), @line.finder.decided())
-  var finished = @cut(guides)
+  tail = cuts.cut_all(stroke(@line, @widths, @width_tolerance), guides, is_free_after(@settled))
+  finished = copy tail[..finished_count(tail, guides, decided)]
+  curves = finished.map(piece => piece.plain())
+  prove identical(curves, shapes(finished))
+  prove refines(shapes(finished), curves, @line.samples, @line.tolerance)
+  prove is_unbroken(@line.settled + curves)
+  proof refinements_join(@settled, @line.settled, finished, curves, @line.samples, @line.tolerance)
+  prove marks_only(shapes(tail), @line.detected())
+  prove every piece in curves {
+    if piece.ends_at_corner { @line.finder.found.has(piece.last) }
+  } by {
+    prove piece.last <= decided
+    prove if piece.ends_at_corner { @line.detected().has(piece.last) }
+    prove not @line.finder.at_end(@line.samples).has(piece.last)
+  }
 
-  // We stop at a join that only the width needs, so that a steady width changes no curve. A spot
-  // won't do, since it has no direction for the next curve to take.
-  curve_ends = Set.of(guides.map(guide => guide.last))
-  last_cut = finished[..max(finished.size - held_back, 0)].find_last_where(
-    piece => piece.last <= decided and not curve_ends.has(piece.last) and not piece.is_spot()
-  )
-  finished.truncate((last_cut else -1) + 1)
-
-  @line.settle(finished.map(piece => piece.plain()))
+  @line.settle(curves)
   @settled.extend(finished)
 
   // As in Fitter.add, waiting keeps the total work in proportion to the stroke.
@@ -304,26 +369,55 @@ fn WidthFitter.review(edit self) -> List<WidthPiece> {
   finished
 }
 
+// Returns how many of the tail's pieces may settle. They end at a join that only the width needs,
+// so that a steady width changes no curve. A spot won't do, since it has no direction to pass on.
+fn finished_count(tail: [WidthPiece], guides: [Piece], decided: Size) -> Size {
+  claim result <= tail.size and every piece in tail[..result] { piece.last <= decided }
+
+  followed = tail[..max(tail.size - held_back, 0)]
+  safe = followed[..followed.find_where(piece => piece.last > decided) else followed.size]
+  curve_ends = Set.of(guides.map(guide => guide.last))
+  1 + (safe.find_last_where(piece => not (curve_ends.has(piece.last) or piece.is_spot())) else -1)
+}
+
+// Says whether the next curve may set off in any direction.
+fn is_free_after(settled: [WidthPiece]) -> Bool { settled.last()?.ends_at_corner else true }
+
 // Returns provisional pieces for the samples after the settled ones, as if the stroke ended here.
 // They're fitted afresh on each call, so call this once for each frame that you draw.
 pub fn WidthFitter.tail(self) -> List<WidthPiece> {
+  spec all = shapes(@settled + result)
+
+  claim replaces(all, @line.samples, @line.tolerance)
+  claim all_keep_widths(@settled + result, stroke(@line, @widths, @width_tolerance))
+  claim keeps_corners(all, @line.detected()) and marks_only(all, @line.detected())
+
   if @widths.size == 1 { return [cuts.dot(@line.samples[0], @widths[0])] }
-  @cut(@line.tail())
+
+  guides = @line.tail()
+  tail = cuts.cut_all(stroke(@line, @widths, @width_tolerance), guides, is_free_after(@settled))
+  proof refinements_join(@settled, @line.settled, tail, guides, @line.samples, @line.tolerance)
+  proof refining_keeps_corners(shapes(@settled + tail), @line.settled + guides, @line.detected())
+  tail
 }
 
 // Returns the settled pieces and then the tail. Once the pen lifts, this is the finished stroke.
-pub fn WidthFitter.pieces(self) -> List<WidthPiece> { @settled + @tail() }
-
-// Gives widths to curves that follow the settled pieces.
-fn WidthFitter.cut(self, guides: [Piece]) -> List<WidthPiece> {
-  stroke = Stroke {
-    points: @line.samples,
-    widths: @widths,
-    tolerance: @line.tolerance,
-    width_tolerance: @width_tolerance,
+pub fn WidthFitter.pieces(self) -> List<WidthPiece> {
+  claim replaces(shapes(result), @line.samples, @line.tolerance)
+  claim all_keep_widths(result, stroke(@line, @widths, @width_tolerance))
+  claim identical(result[..@settled.size], @settled)
+  claim keeps_corners(shapes(result), @line.detected())
+  claim marks_only(shapes(result), @line.detected())
+  claim if @line.has_corners_off() {
+    every piece in result { not piece.ends_at_corner }
   }
 
-  cuts.cut_all(stroke, guides, @settled.last()?.ends_at_corner else true)
+  claim if result.last() is some(piece) { not piece.ends_at_corner }
+
+  // The width has no step at a join.
+  claim every i in 1..result.size { identical(result[i].width.start, result[i - 1].width.end) }
+
+  @settled + @tail()
 }
 
 // A point of a stroke, and the pen's width there, in the same units.
@@ -336,7 +430,37 @@ pub fn fit_with_widths(
   width_tolerance: F64? = none,
   options: Options = Options {},
 ) -> List<WidthPiece> fails Problem | WidthProblem {
+  spec points = samples.map(sample => sample.point)
+  spec drawn = samples.map(sample => sample.width)
+  spec chosen = width_tolerance else tolerance
+
+  claim succeeds
+    == (are_valid_for_widths(tolerance, width_tolerance, options)
+      and are_finite(points)
+      and are_widths(drawn))
+  claim if succeeds {
+    replaces(shapes(result), points, tolerance) and all_keep_widths(result, Stroke {
+      points,
+      widths: drawn,
+      tolerance,
+      width_tolerance: chosen,
+    })
+  }
+
+  claim if succeeds and options.corner_angle is none {
+    every piece in result { not piece.ends_at_corner }
+  }
+
+  claim terminates
+
   var fitter = WidthFitter.new(tolerance, width_tolerance, options)
-  for sample in samples { _ = fitter.add(sample.point, sample.width) }
+  for at, sample in samples {
+    invariant identical(fitter.line.samples, points[..at]) and identical(fitter.widths, drawn[..at])
+    invariant identical(fitter.line.tolerance, tolerance)
+      and identical(fitter.width_tolerance, chosen)
+
+    _ = fitter.add(sample.point, sample.width)
+  }
+
   fitter.pieces()
 }

@@ -84,7 +84,10 @@ pub fn loose(samples: [Point], first: Size, sample: Size, tolerance: F64) -> Kno
 
 // Says whether a smooth join for `sample` may be at `point`.
 pub fn may_join(point: Point, sample: Point, tolerance: F64) -> Bool {
-  is_within(point, sample, max_shift * tolerance)
+  claim if result { is_near(point, sample, tolerance) }
+
+  // The second test follows from the first, but the prover can't see that at the limits of F64.
+  is_within(point, sample, max_shift * tolerance) and is_within(point, sample, tolerance)
 }
 
 // Moves a join off its sample, as far along `shift` as it may go.

@@ -245,6 +245,9 @@ fn worst_sample(curve: Cubic, run: [Point], times: [F64]) -> (Size, F64) {
 pub fn follows(curve: Cubic, run: [Point], times: [F64], tolerance: F64) -> Bool {
   require times.size == run.size
 
+  claim if result { is_timetable(times, curve, run, tolerance) }
+  claim if result and run.size >= 3 { is_finite(curve) }
+
   passes_samples(curve, run, times, tolerance) and stays_on_path(curve, run, times, tolerance)
 }
 
@@ -310,6 +313,8 @@ fn stays_on_path(curve: Cubic, run: [Point], times: [F64], tolerance: F64) -> Bo
 
 // Checks that a curve from one sample to the next doesn't swing out.
 pub fn stays_near(curve: Cubic, from: Point, to: Point, tolerance: F64) -> Bool {
+  claim if result { curve.control1.is_finite() and curve.control2.is_finite() }
+
   room = tolerance + max_bulge * distance(from, to)
   for control in [curve.control1, curve.control2] {
     if not is_within(control, nearest_on_segment(control, from, to), room) { return false }

@@ -2,9 +2,11 @@
 //
 // They call none of the package's code, so that a slip there can't change what's claimed of it.
 
+import ./cuts { Stroke, WidthPiece }
 import ./geometry { Cubic, Point }
 import ./knots { Knot }
 import ./pieces { Piece }
+import ./widths { WidthCurve }
 
 // Returns one coordinate of a cubic Bézier curve, from that coordinate of its four points.
 pub spec fn bezier(a: F64, b: F64, c: F64, d: F64, t: F64) -> F64 {
@@ -185,4 +187,160 @@ pub spec fn marks_only(pieces: [Piece], corners: [Size]) -> Bool {
 // The knot is where the pieces leave off.
 pub spec fn resumes(pieces: [Piece], knot: Knot) -> Bool {
   if pieces.size == 0 { knot.sample == 0 } else { ends_at(pieces[pieces.size - 1], knot) }
+}
+
+pub spec fn is_width(width: F64) -> Bool { 0.0 <= width < F64.infinity() }
+
+pub spec fn are_widths(drawn: [F64]) -> Bool {
+  every width in drawn { is_width(width) }
+}
+
+spec fn thinnest(width: WidthCurve) -> F64 {
+  min(min(width.start, width.control1), min(width.control2, width.end))
+}
+
+spec fn thickest(width: WidthCurve) -> F64 {
+  max(max(width.start, width.control1), max(width.control2, width.end))
+}
+
+// A Bézier curve stays between its least and greatest values, so the clamp only undoes rounding.
+pub spec fn width_on(width: WidthCurve, t: F64) -> F64 {
+  blend = bezier(width.start, width.control1, width.control2, width.end, t)
+  blend.clamp(thinnest(width), thickest(width))
+}
+
+pub spec fn is_as_wide(width: F64, drawn: F64, tolerance: F64) -> Bool {
+  (width - drawn).abs() <= tolerance
+}
+
+// None of the four values is negative or infinite, and the ends are exactly these.
+pub spec fn goes_between(width: WidthCurve, start: F64, end: F64) -> Bool {
+  identical(width.start, start)
+    and identical(width.end, end)
+    and is_width(width.start)
+    and is_width(width.control1)
+    and is_width(width.control2)
+    and is_width(width.end)
+}
+
+// Each sample between the run's ends is as wide as the line is at its time.
+pub spec fn matches_widths(times: [F64], width: WidthCurve, drawn: [F64], tolerance: F64) -> Bool {
+  times.size == drawn.size
+    and every i in 1..drawn.size - 1 { is_as_wide(width_on(width, times[i]), drawn[i], tolerance) }
+}
+
+// The line is as wide as every sample all along, so any times that suit the points will do.
+pub spec fn is_level(width: WidthCurve, drawn: [F64], tolerance: F64) -> Bool {
+  every wanted in drawn {
+    is_as_wide(thinnest(width), wanted, tolerance)
+      and is_as_wide(thickest(width), wanted, tolerance)
+  }
+}
+
+// This is is_one_step, for samples that repeat in width too.
+pub spec fn is_one_wide_step(run: [Point], drawn: [F64]) -> Bool {
+  run.size == drawn.size and every i in 1..run.size - 1 {
+    (run[i] == run[i - 1] and drawn[i] == drawn[i - 1])
+      or (run[i] == run[run.size - 1] and drawn[i] == drawn[run.size - 1])
+  }
+}
+
+// The piece is exactly as wide as the samples at its ends. Each sample between them has one time
+// for both its point and its width.
+pub spec fn keeps_widths(piece: WidthPiece, stroke: Stroke) -> Bool {
+  if not (piece.first <= piece.last < stroke.points.size) { return false }
+
+  (run, drawn) = (stroke.points[piece.first..=piece.last], stroke.widths[piece.first..=piece.last])
+  goes_between(piece.width, stroke.widths[piece.first], stroke.widths[piece.last])
+    and (is_one_wide_step(run, drawn)
+      or is_level(piece.width, drawn, stroke.width_tolerance)
+      or any times: List<F64> {
+        is_timetable(times, piece.curve, run, stroke.tolerance)
+          and matches_widths(times, piece.width, drawn, stroke.width_tolerance)
+      })
+}
+
+pub spec fn all_keep_widths(pieces: [WidthPiece], stroke: Stroke) -> Bool {
+  every piece in pieces { keeps_widths(piece, stroke) }
+}
+
+pub spec fn shape(piece: WidthPiece) -> Piece {
+  Piece {
+    curve: piece.curve,
+    first: piece.first,
+    last: piece.last,
+    ends_at_corner: piece.ends_at_corner,
+  }
+}
+
+// Leaves out the widths, so that the rules for curves apply.
+pub spec fn shapes(pieces: [WidthPiece]) -> [Piece] { pieces.map(piece => shape(piece)) }
+
+pub spec fn start_alike(a: Piece, b: Piece) -> Bool {
+  a.first == b.first and identical(a.curve.start, b.curve.start)
+}
+
+pub spec fn end_alike(a: Piece, b: Piece) -> Bool {
+  a.last == b.last and identical(a.curve.end, b.curve.end) and a.ends_at_corner == b.ends_at_corner
+}
+
+pub spec fn has_corners_of(pieces: [Piece], others: [Piece]) -> Bool {
+  every other in others {
+    if other.ends_at_corner {
+      any piece in pieces { piece.last == other.last and piece.ends_at_corner }
+    }
+  }
+}
+
+// The parts lead faithfully from where the guides start to where they end, with the same corners.
+pub spec fn refines(parts: [Piece], guides: [Piece], samples: [Point], tolerance: F64) -> Bool {
+  (parts.size == 0) == (guides.size == 0)
+    and (if parts.size > 0 {
+      start_alike(parts[0], guides[0]) and end_alike(parts[parts.size - 1], guides[guides.size - 1])
+    })
+    and is_unbroken(parts)
+    and has_corners_of(parts, guides)
+    and has_corners_of(guides, parts)
+    and every part in parts { is_faithful(part, samples, tolerance) }
+}
+
+// Refining one stretch and then the next refines them both.
+pub proof fn refinements_join(
+  parts: [WidthPiece],
+  guides: [Piece],
+  more_parts: [WidthPiece],
+  more_guides: [Piece],
+  samples: [Point],
+  tolerance: F64,
+) {
+  require refines(shapes(parts), guides, samples, tolerance)
+  require refines(shapes(more_parts), more_guides, samples, tolerance)
+  require is_unbroken(guides + more_guides)
+
+  claim refines(shapes(parts + more_parts), guides + more_guides, samples, tolerance)
+
+  prove identical(shapes(parts + more_parts), shapes(parts) + shapes(more_parts))
+}
+
+pub proof fn refining_keeps_corners(parts: [Piece], guides: [Piece], corners: [Size]) {
+  require has_corners_of(parts, guides), has_corners_of(guides, parts)
+  require keeps_corners(guides, corners), marks_only(guides, corners)
+
+  claim keeps_corners(parts, corners) and marks_only(parts, corners)
+}
+
+// A piece only depends on the samples in its own range.
+pub proof fn widths_are_still_kept(pieces: [WidthPiece], before: Stroke, after: Stroke) {
+  require all_keep_widths(pieces, before), before.points.size <= after.points.size
+  require identical(after.points[..before.points.size], before.points)
+  require identical(after.widths[..before.points.size], before.widths)
+  require identical(after.tolerance, before.tolerance)
+  require identical(after.width_tolerance, before.width_tolerance)
+
+  claim all_keep_widths(pieces, after)
+
+  prove every piece in pieces { keeps_widths(piece, after) } by {
+    prove identical(after.points[piece.first..=piece.last], before.points[piece.first..=piece.last])
+    prove identical(after.widths[piece.first..=piece.last], before.widths[piece.first..=piece.last])
+  }
 }

@@ -1,12 +1,15 @@
 // The line's width along one piece, and fitting that to the widths of its samples.
 
 import ./least_squares { NormalEquations }
+import ./promises { are_widths, goes_between, is_level, is_width, matches_widths, width_on }
 
 // A cubic Bézier in one dimension, over the same `t` as its piece's curve.
 pub data WidthCurve { start: F64, control1: F64, control2: F64, end: F64 }
 
 // Returns the width at `t`, which runs from 0 at the start to 1 at the end.
 pub fn WidthCurve.at(self, t: F64) -> F64 {
+  claim identical(result, width_on(self, t))
+
   u = 1.0 - t
   blend = @start * (u * u * u)
     + @control1 * (3.0 * u * u * t)
@@ -32,8 +35,16 @@ fn WidthCurve.rise(self, t: F64) -> F64 {
 
 // Returns a width that changes evenly.
 pub fn ramp(start: F64, end: F64) -> WidthCurve {
-  third = (end - start) / 3.0
-  WidthCurve { start, control1: start + third, control2: end - third, end }
+  claim if is_width(start) and is_width(end) { goes_between(result, start, end) }
+
+  // The control values are already in this range, but the prover can't follow rounding past 1e60.
+  (third, low, high) = ((end - start) / 3.0, min(start, end), max(start, end))
+  WidthCurve {
+    start,
+    control1: (start + third).clamp(low, high),
+    control2: (end - third).clamp(low, high),
+    end,
+  }
 }
 
 // This only decides how hard we try. A run that we give up on is cut shorter.
@@ -46,6 +57,12 @@ const damping = 1e-4
 // first and the last of them at its ends.
 pub fn attempt(widths: [F64], times: [F64], tolerance: F64) -> WidthCurve? {
   require widths.size == times.size, widths.size >= 2
+  proved require are_widths(widths)
+
+  claim if result is some(width) {
+    goes_between(width, widths[0], widths[widths.size - 1])
+      and matches_widths(times, width, widths, tolerance)
+  }
 
   even = ramp(widths[0], widths[widths.size - 1])
 
@@ -67,17 +84,25 @@ pub fn attempt(widths: [F64], times: [F64], tolerance: F64) -> WidthCurve? {
 // all.
 pub fn level(widths: [F64], tolerance: F64) -> WidthCurve? {
   require widths.size >= 2
+  proved require are_widths(widths)
+
+  claim if result is some(width) {
+    goes_between(width, widths[0], widths[widths.size - 1]) and is_level(width, widths, tolerance)
+  }
 
   even = ramp(widths[0], widths[widths.size - 1])
-  is_level = widths.all(
+  stays_near = widths.all(
     width => even.least().is_near(width, tolerance) and even.greatest().is_near(width, tolerance)
   )
-  if is_level { even } else { none }
+  if stays_near { even } else { none }
 }
 
 // Moves the control values to where they best match the widths, though never below 0.
 fn improved(width: WidthCurve, widths: [F64], times: [F64], weights: [F64]) -> WidthCurve {
   require widths.size == times.size, weights.size == times.size
+
+  claim identical(result.start, width.start) and identical(result.end, width.end)
+  claim not (result.control1 < 0.0 or result.control2 < 0.0)
 
   var equations = NormalEquations.new()
   for i in 1..widths.size - 1 {
@@ -96,13 +121,27 @@ fn improved(width: WidthCurve, widths: [F64], times: [F64], weights: [F64]) -> W
 fn fits(width: WidthCurve, widths: [F64], times: [F64], tolerance: F64) -> Bool {
   require widths.size == times.size
 
+  claim if result {
+    width.control1 < F64.infinity() and width.control2 < F64.infinity()
+  }
+
+  claim if result and width.start >= 0.0 { matches_widths(times, width, widths, tolerance) }
+
   // This leaves room for rounding, as the check of a curve does.
   room = tolerance - width.greatest() * (8.0 * F64.epsilon())
-  passes_samples(width, widths, times, room) and stays_between(width, widths, times, room)
+  prove if width.start >= 0.0 {
+    not (room > tolerance) and (room.is_nan() or room <= tolerance)
+  }
+
+  room > 0.0
+    and passes_samples(width, widths, times, room)
+    and stays_between(width, widths, times, room)
 }
 
 fn passes_samples(width: WidthCurve, widths: [F64], times: [F64], room: F64) -> Bool {
   require widths.size == times.size
+
+  claim result == matches_widths(times, width, widths, room)
 
   for i in 1..widths.size - 1 {
     if not width.at(times[i]).is_near(widths[i], room) { return false }
