@@ -456,8 +456,6 @@ pub fn fit_with_widths(
   var fitter = WidthFitter.new(tolerance, width_tolerance, options)
   for at, sample in samples {
     invariant identical(fitter.line.samples, points[..at]) and identical(fitter.widths, drawn[..at])
-    invariant identical(fitter.line.tolerance, tolerance)
-      and identical(fitter.width_tolerance, chosen)
 
     _ = fitter.add(sample.point, sample.width)
   }

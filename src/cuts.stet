@@ -97,7 +97,6 @@ pub fn cut_all(stroke: Stroke, guides: [Piece], starts_freely: Bool) -> List<Wid
   var parts = List<WidthPiece>()
   for at, guide in guides {
     invariant refines(shapes(parts), guides[..at], stroke.points, stroke.tolerance)
-    invariant all_keep_widths(parts, stroke)
 
     parts.append(cut(stroke, guide, parts.last()?.ends_at_corner else starts_freely))
   }

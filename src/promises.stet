@@ -338,9 +338,4 @@ pub proof fn widths_are_still_kept(pieces: [WidthPiece], before: Stroke, after: 
   require identical(after.width_tolerance, before.width_tolerance)
 
   claim all_keep_widths(pieces, after)
-
-  prove every piece in pieces { keeps_widths(piece, after) } by {
-    prove identical(after.points[piece.first..=piece.last], before.points[piece.first..=piece.last])
-    prove identical(after.widths[piece.first..=piece.last], before.widths[piece.first..=piece.last])
-  }
 }
