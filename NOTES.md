@@ -43,8 +43,11 @@ There are none.
 - A stroke has a width on every sample or on none.
 - A width is finite and at least 0. A bad one is refused with its sample's index, unless the point is bad too, and then the point is reported.
 - The width tolerance is finite and above 0, and defaults to the tolerance.
+- At every join, the width is exactly the shared sample's, so a join keeps that sample's noise.
+- A piece's four width values are never negative, so a width that dips close to 0 may take an extra piece.
 - A join that only the width needs is smooth, though the width's slope may change at any join.
 - A pen that presses without moving leaves a blot, which is kept. Unless it's at a corner, the line leaves the spot in the direction that it arrived.
 - Noise of up to half the width tolerance is smoothed away. A stroke whose width never changes gets exactly the curves and ranges that it would without widths.
 - Pieces that only the width needs settle like any others. So a straight line settles if its width keeps changing, but a blot waits until the pen has moved on.
+- If either tolerance is lost in the rounding of its numbers, a width that changes may take a piece for each sample.
 - The time taken grows in proportion to the samples, with widths or without.

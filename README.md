@@ -1,5 +1,5 @@
 # strokefit
-A Stet package that replaces a dense run of noisy points, from a pen or a tracing tool, with a few cubic Bézier curves. It keeps sharp corners, and settles finished pieces while the stroke is still being drawn.
+A Stet package that replaces a dense run of noisy points, from a pen or a tracing tool, with a few cubic Bézier curves. It keeps sharp corners, and settles finished pieces while the stroke is still being drawn. It can fit the pen's width too.
 
 Add it to your project with `stet add PATH/TO/strokefit ink/strokefit`.
 
@@ -42,7 +42,50 @@ A `Piece` has a `curve`, the indexes of its `first` and `last` samples (inclusiv
 
 **Speed.** A typical stroke takes about 3 µs a sample, so a million samples take about 3 seconds. `tail()` refits all the unsettled samples, which took 0.3 ms for 200 or so. A straight line or a resting pen doesn't settle, so there each call takes longer than the last.
 
-demo/main.stet fits four shaky strokes and draws them: `stet run demo/main.stet > strokes.svg`.
+demo/main.stet fits five shaky strokes, one of them tapered, and draws them: `stet run demo/main.stet > strokes.svg`.
+
+## Widths
+If each sample has a width, as from a stylus's pressure, use a `WidthFitter`.
+
+```stet
+import ink/strokefit { Point, WidthFitter }
+
+fn main() {
+  // The line will pass within 0.5 of every sample, and be within 0.25 of its width there.
+  var fitter = WidthFitter.new(0.5, width_tolerance: 0.25)
+
+  // The pen goes right, tapering in and then out.
+  for i in 0..=200 {
+    _ = fitter.add(Point { x: F64(i), y: 0.0 }, F64(min(min(i, 200 - i), 20)) / 2.0)
+  }
+
+  for piece in fitter.pieces() {
+    widths = [0.0, 0.5, 1.0].map(t => piece.width.at(t).to_fixed(1))
+    Console.print("samples {piece.first} to {piece.last}: widths {widths.join(", ")}")
+  }
+}
+```
+```text
+samples 0 to 20: widths 0.0, 5.0, 10.0
+samples 20 to 180: widths 10.0, 10.0, 10.0
+samples 180 to 200: widths 10.0, 5.0, 0.0
+```
+
+| Call | What it does |
+|-|-|
+| `WidthFitter.new(tolerance, width_tolerance)` | Starts a stroke. The width tolerance defaults to the tolerance. `options:` is as above. |
+| `fitter.add(point, width)` | Adds a sample, and returns the pieces that it settles. A width is in the points' units. |
+| `fitter.tail()`, `fitter.pieces()`, `fitter.settled` | Are as above. |
+| `fitter.points()`, `fitter.widths` | Give all the samples. |
+| `strokefit.fit_with_widths(samples, tolerance, width_tolerance)` | Fits a whole stroke of `WidthSample { point, width }` at once, with the same result. |
+
+A `WidthPiece` has the fields of a `Piece`, which `plain()` returns, and a `width`. That's a cubic Bézier with the values `start`, `control1`, `control2` and `end`, and `piece.width.at(t)` is the line's width at `piece.curve.at(t)`. A call fails with a `WidthProblem` if a width is negative or isn't finite, or if the width tolerance is out of range. Other mistakes are still a `Problem`.
+
+**Make the width tolerance at least twice the noise** in the widths.
+
+**A blot** is left where the pen presses without moving. Its pieces may have all four points in one place, and then `is_spot()` is true. They have no direction, so draw them as discs, as round caps do.
+
+**Speed.** Widths take a typical stroke to about 7 µs a sample.
 
 ## What's proved
 These hold after every point, for the settled pieces and the tail together.
@@ -56,7 +99,13 @@ These hold after every point, for the settled pieces and the tail together.
 - Only bad input is refused, and a refused point changes nothing.
 - Fitting always ends, and no index goes out of range.
 
-**Where the proof of the tolerance stops.** Distances are measured in F64, by formulas in src/promises.stet that call none of the fitting code. proved.stet shows that those agree with de Casteljau's construction, to 1e-13 of the curve's largest coordinate, and with Pythagoras, to 1e-13 of the tolerance. That's proved where the largest coordinate and the tolerance are each between 1e-12 and 1e12. Beyond those, the samples are still near by the formulas, but the formulas' accuracy is only tested. A sample has to be near by the tolerance less an allowance for rounding, which is 2e-15 of the curve's largest coordinate. That this allowance is enough is only tested.
+They all hold for a `WidthFitter` and `fit_with_widths` too, and so do these.
+- Each sample has a single `t` at which the curve is within the tolerance of its point, and the width is within the width tolerance of its width. These come in the order drawn.
+- Each piece is exactly as wide as its first sample at its start, and as its last at its end. So the width has no step at a join, and is exact at corners and at the stroke's ends.
+- The width is never negative or infinite, at any `t` from 0 to 1.
+- A settled piece's width never changes.
+
+**Where the proof of the tolerance stops.** Distances are measured in F64, by formulas in src/promises.stet that call none of the fitting code. proved.stet shows that those agree with de Casteljau's construction, to 1e-13 of the curve's largest coordinate, and with Pythagoras, to 1e-13 of the tolerance. That's proved where the largest coordinate and the tolerance are each between 1e-12 and 1e12. Beyond those, the samples are still near by the formulas, but the formulas' accuracy is only tested. A sample has to be near by the tolerance less an allowance for rounding, which is 2e-15 of the curve's largest coordinate. That this allowance is enough is only tested. A width is measured as `width.at(t)` gives it, by the same formula. That the exact cubic is within the width tolerance too is only tested.
 
 ## What's only tested
 - Sharp turns are found, even just over a reach apart, and jitter and wide bends aren't mistaken for them. The stroke turns by the corner angle at each marked corner.
@@ -64,5 +113,9 @@ These hold after every point, for the settled pieces and the tail together.
 - Curves meet without a kink, except at corners, and within 0.8 tolerances of their shared sample.
 - On its way from one sample to the next, a curve stays within the tolerance, plus a quarter of their distance, of the segment that joins those two.
 - The line has no spike or loop where the pen turned gently, however far apart the samples are, and whether or not it paused.
+- Those hold with widths too. Across a blot, the line leaves in the direction that it arrived.
+- From one sample to the next, the width stays between their two widths, give or take the width tolerance.
+- A stroke has the same corners with widths as without. If its width never changes, it has the same curves and ranges too.
+- Noise in the widths is smoothed away, and pieces that only the width needs are few, and settle while the stroke goes on.
 
-NOTES.md says which of these give way at the limits of F64. tests/rules.tests checks generated strokes against the rules, using geometry of its own. test/large.stet runs strokes of 200,000 samples.
+NOTES.md says which of these give way at the limits of F64. tests/rules.tests and tests/width_rules.tests check generated strokes against the rules, using geometry of their own. test/large.stet runs strokes of 200,000 samples.
