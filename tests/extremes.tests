@@ -1,6 +1,5 @@
 // Coordinates and tolerances at the edges of what a float can hold.
 
-import arrays
 import strokefit { Cubic, Options, Piece, Point, WidthCurve, WidthPiece, fit, fit_with_widths }
 import ./rules
 import ./strokes { Pressure, jittered, point, polyline, pressed, waves, with_pauses }
@@ -173,8 +172,12 @@ test "the width tolerance is met however little of it the widths' rounding leave
   points = waves(60, 0.5)
   widths = pressed(60, each(Pressure.swelling, :wandering), seed).map(width => width + offset)
   for piece in fit_with_widths(paired(points, widths), 1.0, 0.25) {
-    [start, control1, control2, end] = arrays.map(values(piece), value => value - offset)
-    lowered = WidthPiece { ..piece, width: WidthCurve { start, control1, control2, end } }
+    less = values(piece).map(value => value - offset)
+    lowered = WidthPiece {
+      ..piece,
+      width: WidthCurve { start: less[0], control1: less[1], control2: less[2], end: less[3] },
+    }
+
     expect width_rules.follows(lowered, points, widths.map(width => width - offset), 1.0, 0.25)
   }
 }

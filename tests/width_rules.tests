@@ -1,6 +1,5 @@
 // The rules for widths in NOTES.md, checked the slow and plain way, as rules.tests does the others.
 
-import arrays
 import strokefit { Cubic, Piece, Point, WidthPiece, WidthSample }
 import ./rules { Stretch }
 import ./strokes { point }
@@ -18,8 +17,14 @@ pub fn values(piece: WidthPiece) -> [F64; 4] {
 // Returns the stretches where the width is between `a` and `b`, give or take the tolerance. It lays
 // the width out as a curve along the x axis.
 fn stretches_between(piece: WidthPiece, a: F64, b: F64, tolerance: F64) -> List<Stretch> {
-  [start, control1, control2, end] = arrays.map(values(piece), value => point(value, 0.0))
-  laid_out = Cubic { start, control1, control2, end }
+  on_axis = values(piece).map(value => point(value, 0.0))
+  laid_out = Cubic {
+    start: on_axis[0],
+    control1: on_axis[1],
+    control2: on_axis[2],
+    end: on_axis[3],
+  }
+
   rules.stretches_near(laid_out, point(a, 0.0), point(b, 0.0), tolerance)
 }
 
