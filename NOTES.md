@@ -1,7 +1,7 @@
 # Notes
 
 ## Open questions
-There are none.
+- May the curves of strokes without widths change, to mend a rare breach of rule 6? A few in 65,536 quick strokes that pause with jitter turn by 90 to 100 degrees at the pause, with widths or without. One is `jittered(with_pauses(flourish(52617), 52617), 0.5, 52617)` from tests/strokes.tests, at a tolerance of 1. We left it, since programs that give no widths have to get the same answers as before.
 
 ## Rules that must always hold
 1. Every sample lies within the tolerance of the curve that replaces it.
