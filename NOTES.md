@@ -1,13 +1,13 @@
 # Notes
 
 ## Open questions
-- May the curves of strokes without widths change, to mend a rare breach of rule 6? A few in 65,536 quick strokes that pause with jitter turn by 90 to 100 degrees at the pause, with widths or without. One is `jittered(with_pauses(flourish(52617), 52617), 0.5, 52617)` from tests/strokes.tests, at a tolerance of 1. We left it, since programs that give no widths have to get the same answers as before.
+- May taking back withdraw a settled piece? The ticket doesn't name rule 4, and an app has painted that piece for good. Keeping the piece but not the sample that settled it would leave a trace, against rule 15. So we stop at that sample, and return the smaller number. The cost is that a flick or a guess that settles a piece stays in the stroke. To be rid of those too, either the call has to tell the app what to erase, or the app needs a way to add a sample that settles nothing yet.
 
 ## Rules that must always hold
 1. Every sample lies within the tolerance of the curve that replaces it.
 2. The sample ranges cover my stroke in order, and share only their endpoints.
 3. A corner that was detected is never smoothed over: one curve ends exactly on it, and the next begins there.
-4. A settled piece never changes when I add more samples, in shape or in width.
+4. A settled piece never changes, in shape or in width, whether I add samples or take them back.
 5. The line has no gaps, and no kinks except at corners. At the limits of F64 a join may kink too: where the tolerance is under about 1e-12 of the coordinates, or distances are above about 1e150 or below about 1e-150.
 6. A curve doesn't swing out to where my pen never went, and has no spike or loop where my pen turned gently.
 7. A sample that's refused leaves my stroke as it was.
@@ -18,6 +18,12 @@
 12. From one sample to the next, the width stays between their two widths, give or take the width tolerance.
 13. The width is never negative, is always finite, and has no step at a join. At the stroke's two ends and at each corner, it's exactly that sample's.
 14. Widths never make, move or hide a corner.
+15. A sample that I took back leaves no trace in the line.
+16. The number that I'm told is exactly how many samples went.
+
+Curves may change from one version to the next wherever they break one of these.
+
+**A known fault, against rule 6, which has no exception.** A few in 65,536 quick strokes that pause with jitter turn by 90 to 100 degrees at the pause, with widths or without. One is `jittered(with_pauses(flourish(52617), 52617), 0.5, 52617)` from tests/strokes.tests, at a tolerance of 1.
 
 ## Other rules
 - A corner is a turn of 60 degrees or more, measured four tolerances to each side. The caller can change both numbers.
@@ -37,7 +43,7 @@
 - Any finite numbers are accepted, even at the limits of F64.
 - If the tolerance is under about 1e-12 of the coordinates, rounding a control point can leave a kink at a join: half a degree at 1e-13, and some ten degrees at 4e-15.
 - If the tolerance is lost in the coordinates' rounding (under about 4e-15 of them), each step from one point to another gets its own curve.
-- Distances above about 1e150 or below about 1e-150 can't be squared. Rules 1 to 4 and 7 to 14 still hold there, but corners may be missed, joins may kink, and there may be a curve for each sample.
+- Distances above about 1e150 or below about 1e-150 can't be squared. Rules 1 to 4 and 7 to 16 still hold there, but corners may be missed, joins may kink, and there may be a curve for each sample.
 
 ### Widths
 - A stroke has a width on every sample or on none.
@@ -51,3 +57,10 @@
 - Pieces that only the width needs settle like any others. So a straight line settles if its width keeps changing, but a blot waits until the pen has moved on.
 - If either tolerance is lost in the rounding of its numbers, a width that changes may take a piece for each sample.
 - The time taken grows in proportion to the samples, with widths or without.
+
+### Taking back
+- The latest samples go first, each with its width. Repeated points count one each, and a refused sample doesn't count.
+- A sample whose `add` settled a piece stays, and so do all before it (rules 4 and 15). Every later one can go, in one call or in several.
+- Asking for 0 changes nothing, and asking for more than can go isn't an error. A negative count is the caller's bug, and panics.
+- The next sample gets the first index that was freed.
+- The time taken doesn't grow with the stroke.
