@@ -4,7 +4,7 @@ pub module
 
 must only panic explicitly
 
-import ./src/corners { Finder }
+import ./src/corners { Finder, Progress }
 import ./src/cuts { Stroke }
 import ./src/geometry
 import ./src/knots { Knot }
@@ -55,11 +55,14 @@ pub spec fn are_valid(tolerance: F64, options: Options) -> Bool {
     and if options.corner_angle is some(angle) { 0.0 < angle <= 180.0 }
 }
 
+// What a Fitter needs in order to forget a sample that settled nothing.
+data Bookmark { progress: Progress, next_review: Size }
+
 // Fits one stroke while it's being drawn.
 pub type Fitter {
   pub readonly tolerance: F64,
 
-  // Every point that has been added. A piece's `first` and `last` are indexes in this list.
+  // Every point in the stroke. A piece's `first` and `last` are indexes in this list.
   pub readonly samples: List<Point>,
 
   // The finished pieces, from the start of the stroke. This list is only ever added to.
@@ -69,6 +72,9 @@ pub type Fitter {
 
   // We next look for finished pieces when the corners have been decided up to this sample.
   next_review: Size = 0,
+
+  // How things stood before each sample that can be taken back, oldest first.
+  bookmarks: List<Bookmark> = [],
 }
   claim are_finite(@samples) and begins_stroke(@settled, @samples, @tolerance)
   claim keeps_corners(@settled, @finder.found) and marks_only(@settled, @finder.found)
@@ -128,6 +134,7 @@ pub fn Fitter.add(edit self, point: Point) -> List<Piece> fails Problem {
 
   if not point.is_finite() { fail :not_finite(@samples.size) }
 
+  bookmark = Bookmark { progress: @finder.progress(), next_review: @next_review }
   @samples.push(point)
   start = anchor(@samples, @settled)
   var finished = List<Piece>()
@@ -146,7 +153,25 @@ pub fn Fitter.add(edit self, point: Point) -> List<Piece> fails Problem {
   }
 
   @settled.extend(finished)
+  if finished.is_empty() { @bookmarks.push(bookmark) } else { @bookmarks.clear() }
   finished
+}
+
+// Takes back up to `count` of the latest samples, as if they had never been added, and returns how
+// many went. A sample whose `add` settled a piece stays, along with all before it, since that piece
+// may never change.
+pub fn Fitter.take_back(edit self, count: Int) -> Size {
+  require count >= 0
+
+  taken = min(count, @bookmarks.size)
+  if taken == 0 { return 0 }
+
+  bookmark = @bookmarks[@bookmarks.size - taken]
+  @bookmarks.truncate(@bookmarks.size - taken)
+  @samples.truncate(@samples.size - taken)
+  @finder.go_back(bookmark.progress)
+  @next_review = bookmark.next_review
+  taken
 }
 
 // Returns provisional pieces for the samples after the settled ones, as if the stroke ended here.

@@ -68,6 +68,16 @@ pub fn Finder.advance(edit self, samples: [Point]) -> Size? {
   corner
 }
 
+// All that changes in a finder from one corner to the next.
+pub type Progress { marks: Marks, spread: Bounds? }
+
+pub fn Finder.progress(self) -> Progress { Progress { marks: @marks, spread: @spread } }
+
+// Forgets the samples since `progress` was taken. None of them may have revealed a corner.
+pub fn Finder.go_back(edit self, progress: Progress) {
+  (@marks, @spread) = (progress.marks, progress.spread)
+}
+
 // No corner will ever be found at or before this sample, apart from those that already have been.
 pub fn Finder.decided(self) -> Size { max(@marks[0], @found.last() else 0) }
 
