@@ -221,6 +221,7 @@ fn Fitter.settle(edit self, finished: [Piece]) {
   claim identical(self, Fitter { ..old self, settled: old @settled + finished })
 
   @settled.extend(finished)
+  if not finished.is_empty() { @bookmarks.clear() }
 }
 
 // Returns the knot where the settled pieces end.
@@ -268,7 +269,7 @@ WidthProblem is Shown {
 pub type WidthFitter {
   pub readonly width_tolerance: F64,
 
-  // The width of every sample that has been added.
+  // The width of every sample in the stroke.
   pub readonly widths: List<F64>,
 
   // The finished pieces, from the start of the stroke. This list is only ever added to.
@@ -279,6 +280,9 @@ pub type WidthFitter {
 
   // We next look for finished cuts when the corners have been decided up to this sample.
   next_review: Size = 0,
+
+  // What `next_review` was at each of the line's bookmarks.
+  earlier_reviews: List<Size> = [],
 }
   claim @widths.size == @line.samples.size and are_widths(@widths)
   claim refines(shapes(@settled), @line.settled, @line.samples, @line.tolerance)
@@ -329,7 +333,7 @@ pub fn WidthFitter.new(
 
 pub fn WidthFitter.tolerance(self) -> F64 { @line.tolerance }
 
-// Returns the point of every sample that has been added.
+// Returns the point of every sample in the stroke.
 pub fn WidthFitter.points(self) -> [Point] { @line.samples }
 
 // Adds the stroke's next sample, and returns the pieces that it settles. Usually there are none.
@@ -351,6 +355,7 @@ pub fn WidthFitter.add(edit self, point: Point, width: F64) -> List<WidthPiece>
   spec earlier = stroke(@line, @widths, @width_tolerance)
   guides = @line.add(point)
   @widths.push(width)
+  if guides.is_empty() { @earlier_reviews.push(@next_review) } else { @earlier_reviews.clear() }
   proof widths_are_still_kept(@settled, earlier, stroke(@line, @widths, @width_tolerance))
   prove refines(shapes(@settled), before, @line.samples, @line.tolerance)
   finished = cuts.cut_all(stroke(@line, @widths, @width_tolerance), guides, is_free_after(@settled))
@@ -359,6 +364,19 @@ pub fn WidthFitter.add(edit self, point: Point, width: F64) -> List<WidthPiece>
   if not finished.is_empty() { @next_review = 0 }
 
   if @line.finder.decided() > @next_review { finished + @review() } else { finished }
+}
+
+// Takes back up to `count` of the latest samples, each with its width, as Fitter.take_back does.
+pub fn WidthFitter.take_back(edit self, count: Int) -> Size {
+  require count >= 0
+
+  taken = @line.take_back(count)
+  if taken == 0 { return 0 }
+
+  @next_review = @earlier_reviews[@earlier_reviews.size - taken]
+  @earlier_reviews.truncate(@earlier_reviews.size - taken)
+  @widths.truncate(@widths.size - taken)
+  taken
 }
 
 // Settles the tail up to its last finished cut, and returns those pieces. A straight line is one
@@ -388,6 +406,7 @@ fn WidthFitter.review(edit self) -> List<WidthPiece> {
 
   @line.settle(curves)
   @settled.extend(finished)
+  if not finished.is_empty() { @earlier_reviews.clear() }
 
   // As in Fitter.add, waiting keeps the total work in proportion to the stroke.
   @next_review = decided + (decided - (@settled.last()?.last else 0)) / 4

@@ -1,8 +1,12 @@
-// Taking back the latest samples of a live stroke. The tolerance is 0.5.
+// Taking back the latest samples of a live stroke. The tolerance is 0.5, and the width tolerance
+// 0.25.
 
 import random
-import strokefit { Fitter, Options, Piece, Point, fit }
-import ./strokes { Gestures, Jitter, point, polyline, scribble }
+import strokefit {
+  Fitter, Options, Piece, Point, WidthFitter, WidthPiece, WidthSample, fit, fit_with_widths,
+}
+import ./strokes { Gestures, Jitter, Pressure, point, polyline, pressed, scribble }
+import ./width_rules { paired, plain }
 
 fn drawn(samples: [Point], options: Options = Options {}) -> Fitter {
   var fitter = Fitter.new(0.5, options)
@@ -104,12 +108,10 @@ test "taking back stops at the sample that settled a piece" {
 }
 
 // Returns how many samples may go, by drawing ever shorter strokes until less has settled.
-fn how_many_go(samples: [Point], count: Size, settled_by: fn(Size) -> Size) -> Size {
-  settled = settled_by(samples.size)
+fn how_many_go(size: Size, count: Size, settled_by: fn(Size) -> Size) -> Size {
+  settled = settled_by(size)
   var gone = 0
-  while gone < min(count, samples.size) and settled_by(samples.size - gone - 1) == settled {
-    gone += 1
-  }
+  while gone < min(count, size) and settled_by(size - gone - 1) == settled { gone += 1 }
 
   gone
 }
@@ -127,7 +129,7 @@ test "whatever is taken back, the stroke is as if the rest had been drawn alone"
     kept.push(sample)
     while rng.below(8) == 0 {
       count = rng.below(7)
-      gone = how_many_go(kept, count, size => drawn(kept[..size], options).settled.size)
+      gone = how_many_go(kept.size, count, size => drawn(kept[..size], options).settled.size)
       expect fitter.take_back(count) == gone
       kept.truncate(kept.size - gone)
       expect fitter.samples == kept and fitter.settled == painted
@@ -137,4 +139,66 @@ test "whatever is taken back, the stroke is as if the rest had been drawn alone"
 
   expect painted == drawn(kept, options).settled
   expect painted + fitter.tail() == fit(kept, 0.5, options)
+}
+
+fn drawn_with_widths(samples: [WidthSample]) -> WidthFitter {
+  var fitter = WidthFitter.new(0.5, 0.25)
+  for sample in samples { _ = fitter.add(sample.point, sample.width) }
+  fitter
+}
+
+test "samples go with their widths" {
+  widths = List.filled_by(101, i => 2.0 + 8.0 * F64(i) / 100.0)
+  var fitter = drawn_with_widths(paired(line_to(102), widths + [0.0, 0.0]))
+  expect fitter.take_back(2) == 2
+  expect fitter.points() == line_to(100) and fitter.widths == widths
+  expect outline(plain(fitter.pieces())) == [(0, 100, false)]
+  expect fitter.pieces()[0].width.at(1.0) == 10.0
+}
+
+test "a stroke with widths is taken back to nothing, and a refused width doesn't count" {
+  var fitter = drawn_with_widths(paired(line_to(2), [1.0, 2.0, 3.0]))
+  expect fitter.add(point(3.0, 0.0), -1.0) fails :bad_width(3)
+  expect fitter.take_back(0) == 0 and fitter.take_back(2) == 2
+  expect fitter.pieces() == fit_with_widths(paired(line_to(0), [1.0]), 0.5, 0.25)
+  expect fitter.take_back(Int.max_value()) == 1 and fitter.take_back(1) == 0
+  expect fitter.pieces().is_empty() and fitter.points().is_empty() and fitter.widths.is_empty()
+  expect fitter.add(point(3.0, 0.0), -1.0) fails :bad_width(0)
+}
+
+test "taking back stops at a sample that settled a piece which only the width needs" {
+  samples = paired(line_to(300), List.filled_by(301, i => 5.0 + 3.0 * (F64(i) / 16.0).sin()))
+  var fitter = drawn_with_widths(samples)
+  painted = fitter.settled
+  kept = samples.size - fitter.take_back(samples.size)
+  expect fitter.widths.size == kept and fitter.settled == painted
+  expect drawn_with_widths(samples[..kept]).settled == painted
+  expect drawn_with_widths(samples[..kept - 1]).settled.size < painted.size
+}
+
+test "whatever is taken back, a stroke with widths is as if the rest had been drawn alone" (
+  gestures: Gestures,
+  jitter: Jitter,
+  pressure: Pressure,
+  seed: u8,
+) {
+  points = scribble(gestures, jitter, seed)
+  var rng = random.new(seed), fitter = WidthFitter.new(0.5, 0.25)
+  var kept = List<WidthSample>(), painted = List<WidthPiece>()
+  for sample in paired(points, pressed(points.size, pressure, seed)) {
+    painted.append(fitter.add(sample.point, sample.width))
+    kept.push(sample)
+    while rng.below(8) == 0 {
+      count = rng.below(7)
+      gone = how_many_go(kept.size, count, size => drawn_with_widths(kept[..size]).settled.size)
+      expect fitter.take_back(count) == gone
+      kept.truncate(kept.size - gone)
+      expect fitter.widths.size == kept.size and paired(fitter.points(), fitter.widths) == kept
+      expect fitter.settled == painted
+      expect painted + fitter.tail() == fit_with_widths(kept, 0.5, 0.25)
+    }
+  }
+
+  expect painted == drawn_with_widths(kept).settled
+  expect painted + fitter.tail() == fit_with_widths(kept, 0.5, 0.25)
 }
