@@ -63,4 +63,4 @@ Curves may change from one version to the next wherever they break one of these.
 - A sample whose `add` settled a piece stays, and so do all before it (rules 4 and 15). Every later one can go, in one call or in several.
 - Asking for 0 changes nothing, and asking for more than can go isn't an error. A negative count is the caller's bug, and panics.
 - The next sample gets the first index that was freed.
-- The time taken doesn't grow with the stroke.
+- It takes about as long on a page of handwriting as on one word.

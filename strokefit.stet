@@ -55,8 +55,17 @@ pub spec fn are_valid(tolerance: F64, options: Options) -> Bool {
     and if options.corner_angle is some(angle) { 0.0 < angle <= 180.0 }
 }
 
-// What a Fitter needs in order to forget a sample that settled nothing.
-data Bookmark { progress: Progress, next_review: Size }
+// How things stood when the stroke had `size` samples. That's all that it takes to go back there,
+// as long as no piece has settled since.
+data Bookmark { size: Size, progress: Progress, next_review: Size }
+
+fn Bookmark.new(size: Size, finder: Finder, next_review: Size) -> Bookmark {
+  Bookmark { size, progress: finder.progress(), next_review }
+}
+
+fn Bookmark.differs_from(self, other: Bookmark) -> Bool {
+  @next_review != other.next_review or not @progress.is_same_as(other.progress)
+}
 
 // Fits one stroke while it's being drawn.
 pub type Fitter {
@@ -73,8 +82,9 @@ pub type Fitter {
   // We next look for finished pieces when the corners have been decided up to this sample.
   next_review: Size = 0,
 
-  // How things stood before each sample that can be taken back, oldest first.
-  bookmarks: List<Bookmark> = [],
+  // The first is from when a piece last settled, or else from the start. Each later sample has one
+  // if it changed anything, so a resting pen needs few.
+  bookmarks: List<Bookmark>,
 }
   claim are_finite(@samples) and begins_stroke(@settled, @samples, @tolerance)
   claim keeps_corners(@settled, @finder.found) and marks_only(@settled, @finder.found)
@@ -120,7 +130,8 @@ pub fn Fitter.new(tolerance: F64, options: Options = Options {}) -> Fitter fails
     angle: options.corner_angle?.to_radians(),
   }
 
-  Fitter { tolerance, samples: [], settled: [], finder: Finder.new(rule) }
+  finder = Finder.new(rule)
+  Fitter { tolerance, samples: [], settled: [], finder, bookmarks: [Bookmark.new(0, finder, 0)] }
 }
 
 // Adds the stroke's next point, and returns the pieces that it settles. Usually there are none.
@@ -134,7 +145,6 @@ pub fn Fitter.add(edit self, point: Point) -> List<Piece> fails Problem {
 
   if not point.is_finite() { fail :not_finite(@samples.size) }
 
-  bookmark = Bookmark { progress: @finder.progress(), next_review: @next_review }
   @samples.push(point)
   start = anchor(@samples, @settled)
   var finished = List<Piece>()
@@ -153,7 +163,11 @@ pub fn Fitter.add(edit self, point: Point) -> List<Piece> fails Problem {
   }
 
   @settled.extend(finished)
-  if finished.is_empty() { @bookmarks.push(bookmark) } else { @bookmarks.clear() }
+  if not finished.is_empty() { @bookmarks.clear() }
+
+  bookmark = Bookmark.new(@samples.size, @finder, @next_review)
+  if @bookmarks.last()?.differs_from(bookmark) else true { @bookmarks.push(bookmark) }
+
   finished
 }
 
@@ -163,14 +177,13 @@ pub fn Fitter.add(edit self, point: Point) -> List<Piece> fails Problem {
 pub fn Fitter.take_back(edit self, count: Int) -> Size {
   require count >= 0
 
-  taken = min(count, @bookmarks.size)
-  if taken == 0 { return 0 }
-
-  bookmark = @bookmarks[@bookmarks.size - taken]
-  @bookmarks.truncate(@bookmarks.size - taken)
+  taken = min(count, @samples.size - @bookmarks[0].size)
   @samples.truncate(@samples.size - taken)
-  @finder.go_back(bookmark.progress)
-  @next_review = bookmark.next_review
+  @bookmarks.truncate(@bookmarks.partition_point(bookmark => bookmark.size <= @samples.size))
+
+  latest = @bookmarks[@bookmarks.size - 1]
+  @finder.go_back(latest.progress)
+  @next_review = latest.next_review
   taken
 }
 
@@ -221,7 +234,9 @@ fn Fitter.settle(edit self, finished: [Piece]) {
   claim identical(self, Fitter { ..old self, settled: old @settled + finished })
 
   @settled.extend(finished)
-  if not finished.is_empty() { @bookmarks.clear() }
+  if not finished.is_empty() {
+    @bookmarks = [Bookmark.new(@samples.size, @finder, @next_review)]
+  }
 }
 
 // Returns the knot where the settled pieces end.
@@ -265,6 +280,10 @@ WidthProblem is Shown {
   }
 }
 
+// We looked for finished cuts when the stroke had `size` samples, and will look again when the
+// corners have been decided past sample `next`.
+data Review { size: Size, next: Size }
+
 // Fits one stroke, and the pen's width along it, while it's being drawn.
 pub type WidthFitter {
   pub readonly width_tolerance: F64,
@@ -278,11 +297,9 @@ pub type WidthFitter {
   // Fits the curves and finds the corners, from the points alone.
   line: Fitter,
 
-  // We next look for finished cuts when the corners have been decided up to this sample.
-  next_review: Size = 0,
-
-  // What `next_review` was at each of the line's bookmarks.
-  earlier_reviews: List<Size> = [],
+  // Those since `line` last settled a curve. Taking samples back can make an earlier one the
+  // latest.
+  reviews: List<Review> = [],
 }
   claim @widths.size == @line.samples.size and are_widths(@widths)
   claim refines(shapes(@settled), @line.settled, @line.samples, @line.tolerance)
@@ -355,15 +372,15 @@ pub fn WidthFitter.add(edit self, point: Point, width: F64) -> List<WidthPiece>
   spec earlier = stroke(@line, @widths, @width_tolerance)
   guides = @line.add(point)
   @widths.push(width)
-  if guides.is_empty() { @earlier_reviews.push(@next_review) } else { @earlier_reviews.clear() }
   proof widths_are_still_kept(@settled, earlier, stroke(@line, @widths, @width_tolerance))
   prove refines(shapes(@settled), before, @line.samples, @line.tolerance)
   finished = cuts.cut_all(stroke(@line, @widths, @width_tolerance), guides, is_free_after(@settled))
   proof refinements_join(@settled, before, finished, guides, @line.samples, @line.tolerance)
   @settled.extend(finished)
-  if not finished.is_empty() { @next_review = 0 }
+  if not finished.is_empty() { @reviews.clear() }
 
-  if @line.finder.decided() > @next_review { finished + @review() } else { finished }
+  next_review = @reviews.last()?.next else 0
+  if @line.finder.decided() > next_review { finished + @review() } else { finished }
 }
 
 // Takes back up to `count` of the latest samples, each with its width, as Fitter.take_back does.
@@ -371,11 +388,8 @@ pub fn WidthFitter.take_back(edit self, count: Int) -> Size {
   require count >= 0
 
   taken = @line.take_back(count)
-  if taken == 0 { return 0 }
-
-  @next_review = @earlier_reviews[@earlier_reviews.size - taken]
-  @earlier_reviews.truncate(@earlier_reviews.size - taken)
   @widths.truncate(@widths.size - taken)
+  @reviews.truncate(@reviews.partition_point(review => review.size <= @widths.size))
   taken
 }
 
@@ -406,10 +420,10 @@ fn WidthFitter.review(edit self) -> List<WidthPiece> {
 
   @line.settle(curves)
   @settled.extend(finished)
-  if not finished.is_empty() { @earlier_reviews.clear() }
 
   // As in Fitter.add, waiting keeps the total work in proportion to the stroke.
-  @next_review = decided + (decided - (@settled.last()?.last else 0)) / 4
+  next = decided + (decided - (@settled.last()?.last else 0)) / 4
+  @reviews.push(Review { size: @widths.size, next })
   finished
 }
 

@@ -24,6 +24,10 @@ fn Bounds.including(self, point: Point) -> Bounds {
   Bounds { low: @low.min(point), high: @high.max(point) }
 }
 
+fn Bounds.bits(self) -> [u64; 4] {
+  [@low.x.bits(), @low.y.bits(), @high.x.bits(), @high.y.bits()]
+}
+
 pub type Finder {
   pub readonly rule: Rule,
   marks: Marks,
@@ -72,6 +76,15 @@ pub fn Finder.advance(edit self, samples: [Point]) -> Size? {
 pub type Progress { marks: Marks, spread: Bounds? }
 
 pub fn Finder.progress(self) -> Progress { Progress { marks: @marks, spread: @spread } }
+
+// Unlike `==`, this tells 0 from -0, so that going back restores every bit.
+pub fn Progress.is_same_as(self, other: Progress) -> Bool {
+  for i, mark in @marks {
+    if mark != other.marks[i] { return false }
+  }
+
+  @spread?.bits() == other.spread?.bits()
+}
 
 // Forgets the samples since `progress` was taken. None of them may have revealed a corner.
 pub fn Finder.go_back(edit self, progress: Progress) {
