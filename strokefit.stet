@@ -12,7 +12,7 @@ import ./src/pieces
 import ./src/promises {
   all_keep_widths, are_finite, are_widths, begins_stroke, extent, is_faithful, is_unbroken,
   is_width, refinements_join, refining_keeps_corners, widths_are_still_kept, keeps_corners,
-  marks_only, refines, replaces, resumes, shapes, stands_for,
+  marks_only, none_ends_after_the_last, refines, replaces, resumes, shapes, stands_for,
 }
 import ./src/widths
 
@@ -67,6 +67,10 @@ fn Bookmark.differs_from(self, other: Bookmark) -> Bool {
   @next_review != other.next_review or not @progress.is_same_as(other.progress)
 }
 
+spec fn Bookmark.shows(self, finder: Finder, next_review: Size) -> Bool {
+  identical(@progress, finder.progress()) and @next_review == next_review
+}
+
 // Fits one stroke while it's being drawn.
 pub type Fitter {
   pub readonly tolerance: F64,
@@ -93,6 +97,15 @@ pub type Fitter {
   claim extent(@settled) <= @finder.decided() and @finder.is_within_first(@samples.size)
   claim @finder.decided() == 0 or @finder.decided() < @samples.size - 1
 
+  // The last bookmark is how things stand now, and going back to any of them keeps the rules above.
+  claim @bookmarks.size > 0 and @bookmarks[@bookmarks.size - 1].shows(@finder, @next_review)
+  claim @bookmarks.map(bookmark => bookmark.size).is_sorted()
+  claim every bookmark in @bookmarks {
+    bookmark.size <= @samples.size
+      and bookmark.progress.suits(@finder.found, bookmark.size)
+      and every piece in @settled { piece.last <= bookmark.progress.decided(@finder.found) }
+  }
+
   // A settled piece never changes, whichever method is called.
   claim every pub method {
     @settled.size >= old @settled.size and identical(@settled[..old @settled.size], old @settled)
@@ -108,13 +121,16 @@ pub spec fn Fitter.detected(self) -> [Size] {
   if @samples.size > 1 { @finder.found + @finder.at_end(@samples) } else { [] }
 }
 
+// Returns how many of the latest samples can be taken back.
+pub spec fn Fitter.undoable(self) -> Int { @samples.size - @bookmarks[0].size }
+
 pub spec fn Fitter.has_corners_off(self) -> Bool { @finder.rule.angle is none }
 
 // `tolerance` is how far a sample may be from its curve, in the same units as the points.
 pub fn Fitter.new(tolerance: F64, options: Options = Options {}) -> Fitter fails Problem {
   claim succeeds == are_valid(tolerance, options)
   claim if succeeds {
-    identical(result.tolerance, tolerance) and result.samples.is_empty()
+    identical(result.tolerance, tolerance) and result.samples.is_empty() and result.undoable() == 0
   }
 
   claim if succeeds { result.has_corners_off() == (options.corner_angle is none) }
@@ -141,6 +157,10 @@ pub fn Fitter.add(edit self, point: Point) -> List<Piece> fails Problem {
     identical(@samples, old @samples + [point]) and identical(@settled, old @settled + result)
   } else {
     identical(self, old self)
+  }
+
+  claim if succeeds {
+    @undoable() == if result.is_empty() { (old self).undoable() + 1 } else { 0 }
   }
 
   if not point.is_finite() { fail :not_finite(@samples.size) }
@@ -176,6 +196,11 @@ pub fn Fitter.add(edit self, point: Point) -> List<Piece> fails Problem {
 // may never change.
 pub fn Fitter.take_back(edit self, count: Int) -> Size {
   require count >= 0
+
+  claim result == min(count, (old self).undoable())
+    and @undoable() == (old self).undoable() - result
+  claim identical(@samples, (old @samples)[..old @samples.size - result])
+  claim identical(@settled, old @settled) and @finder.found == old @finder.found
 
   taken = min(count, @samples.size - @bookmarks[0].size)
   @samples.truncate(@samples.size - taken)
@@ -231,7 +256,13 @@ fn Fitter.settle(edit self, finished: [Piece]) {
   proved require begins_stroke(@settled + finished, @samples, @tolerance)
   proved require marks_only(finished, @finder.found) and extent(finished) <= @finder.decided()
 
-  claim identical(self, Fitter { ..old self, settled: old @settled + finished })
+  claim identical(self, Fitter {
+    ..old self,
+    settled: old @settled + finished,
+    bookmarks: @bookmarks,
+  })
+
+  claim if finished.is_empty() { identical(self, old self) } else { @undoable() == 0 }
 
   @settled.extend(finished)
   if not finished.is_empty() {
@@ -301,6 +332,8 @@ pub type WidthFitter {
   // latest.
   reviews: List<Review> = [],
 }
+  claim @reviews.map(review => review.size).is_sorted()
+  claim every review in @reviews { review.size <= @widths.size }
   claim @widths.size == @line.samples.size and are_widths(@widths)
   claim refines(shapes(@settled), @line.settled, @line.samples, @line.tolerance)
   claim all_keep_widths(@settled, stroke(@line, @widths, @width_tolerance))
@@ -322,6 +355,8 @@ fn stroke(line: Fitter, drawn: [F64], width_tolerance: F64) -> Stroke {
 
   Stroke { points: line.samples, widths: drawn, tolerance: line.tolerance, width_tolerance }
 }
+
+pub spec fn WidthFitter.undoable(self) -> Int { @line.undoable() }
 
 pub spec fn are_valid_for_widths(tolerance: F64, width_tolerance: F64?, options: Options) -> Bool {
   are_valid(tolerance, options) and 0.0 < (width_tolerance else tolerance) < F64.infinity()
@@ -365,6 +400,10 @@ pub fn WidthFitter.add(edit self, point: Point, width: F64) -> List<WidthPiece>
     identical(self, old self)
   }
 
+  claim if succeeds {
+    @undoable() == if result.is_empty() { (old self).undoable() + 1 } else { 0 }
+  }
+
   if not point.is_finite() { fail Problem.not_finite(@widths.size) }
   if not (width.is_finite() and width >= 0.0) { fail WidthProblem.bad_width(@widths.size) }
 
@@ -387,8 +426,17 @@ pub fn WidthFitter.add(edit self, point: Point, width: F64) -> List<WidthPiece>
 pub fn WidthFitter.take_back(edit self, count: Int) -> Size {
   require count >= 0
 
+  claim result == min(count, (old self).undoable())
+    and @undoable() == (old self).undoable() - result
+  claim identical(@line.samples, (old @line.samples)[..old @widths.size - result])
+  claim identical(@widths, (old @widths)[..old @widths.size - result])
+  claim identical(@settled, old @settled) and @line.finder.found == old @line.finder.found
+
+  spec earlier = stroke(@line, @widths, @width_tolerance)
+  proof none_ends_after_the_last(shapes(@settled))
   taken = @line.take_back(count)
   @widths.truncate(@widths.size - taken)
+  proof widths_are_still_kept(@settled, earlier, stroke(@line, @widths, @width_tolerance))
   @reviews.truncate(@reviews.partition_point(review => review.size <= @widths.size))
   taken
 }
@@ -399,7 +447,8 @@ fn WidthFitter.review(edit self) -> List<WidthPiece> {
   require @widths.size > 1
 
   claim identical(@settled, old @settled + result)
-  claim identical(@line, Fitter { ..old @line, settled: @line.settled })
+  claim identical(@line, Fitter { ..old @line, settled: @line.settled, bookmarks: @line.bookmarks })
+  claim if result.is_empty() { identical(@line, old @line) } else { @undoable() == 0 }
 
   (guides, decided) = (@line.tail(), @line.finder.decided())
   tail = cuts.cut_all(stroke(@line, @widths, @width_tolerance), guides, is_free_after(@settled))

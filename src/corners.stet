@@ -74,11 +74,23 @@ pub fn Finder.advance(edit self, samples: [Point]) -> Size? {
 
 // All that changes in a finder from one corner to the next.
 pub type Progress { marks: Marks, spread: Bounds? }
+  claim @marks[0] <= @marks[1] <= @marks[2] <= @marks[3] <= @marks[4]
+
+// A finder could have got this far in `count` samples, and found these corners.
+pub spec fn Progress.suits(self, found: [Size], count: Int) -> Bool {
+  (@marks[4] == 0 or @marks[4] < count)
+    and (@decided(found) == 0 or @decided(found) < count - 1)
+    and every corner in found { corner < @marks[4] }
+}
+
+pub spec fn Progress.decided(self, found: [Size]) -> Size { max(@marks[0], found.last() else 0) }
 
 pub fn Finder.progress(self) -> Progress { Progress { marks: @marks, spread: @spread } }
 
 // Unlike `==`, this tells 0 from -0, so that going back restores every bit.
 pub fn Progress.is_same_as(self, other: Progress) -> Bool {
+  claim result == identical(self, other)
+
   for i, mark in @marks {
     if mark != other.marks[i] { return false }
   }
@@ -88,6 +100,8 @@ pub fn Progress.is_same_as(self, other: Progress) -> Bool {
 
 // Forgets the samples since `progress` was taken. None of them may have revealed a corner.
 pub fn Finder.go_back(edit self, progress: Progress) {
+  proved require every corner in @found { corner < progress.marks[4] }
+
   (@marks, @spread) = (progress.marks, progress.spread)
 }
 

@@ -329,11 +329,21 @@ pub proof fn refining_keeps_corners(parts: [Piece], guides: [Piece], corners: [S
   claim keeps_corners(parts, corners) and marks_only(parts, corners)
 }
 
+pub proof fn none_ends_after_the_last(pieces: [Piece]) {
+  require is_unbroken(pieces), every piece in pieces { piece.first < piece.last }
+
+  claim every piece in pieces { piece.last <= extent(pieces) }
+
+  if pieces.size > 1 { none_ends_after_the_last(pieces[..pieces.size - 1]) }
+}
+
 // A piece only depends on the samples in its own range.
 pub proof fn widths_are_still_kept(pieces: [WidthPiece], before: Stroke, after: Stroke) {
-  require all_keep_widths(pieces, before), before.points.size <= after.points.size
-  require identical(after.points[..before.points.size], before.points)
-  require identical(after.widths[..before.points.size], before.widths)
+  spec shared_size = min(before.points.size, after.points.size)
+
+  require all_keep_widths(pieces, before), every piece in pieces { piece.last < shared_size }
+  require identical(after.points[..shared_size], before.points[..shared_size])
+  require identical(after.widths[..shared_size], before.widths[..shared_size])
   require identical(after.tolerance, before.tolerance)
   require identical(after.width_tolerance, before.width_tolerance)
 
