@@ -42,6 +42,62 @@ pub fn painted_with_widths(
   canvas + fitter.tail()
 }
 
+// Samples that are added and taken back leave every field of the fitter as it was, to the bit. So
+// by induction, any mix of the two calls gives the fitter that the remaining samples would alone.
+pub fn add_and_take_back(edit fitter: Fitter, junk: [Point], count: Int) -> Size fails Problem {
+  require count >= 0
+
+  claim if succeeds and result == junk.size { identical(fitter, old fitter) }
+
+  // They can all go, unless one of them settled a piece.
+  claim if succeeds and count <= junk.size and fitter.settled.size == old fitter.settled.size {
+    result == count
+  }
+
+  spec start = fitter
+  for at, point in junk {
+    invariant fitter.samples.size == start.samples.size + at
+    invariant fitter.settled.size >= start.settled.size
+    invariant if fitter.settled.size == start.settled.size {
+      fitter.grew_from(start) and fitter.undoable() >= at
+    } else {
+      fitter.undoable() < at
+    }
+
+    _ = fitter.add(point)
+  }
+
+  fitter.take_back(count)
+}
+
+pub fn add_and_take_back_with_widths(
+  edit fitter: WidthFitter,
+  junk: [WidthSample],
+  count: Int,
+) -> Size fails Problem | WidthProblem {
+  require count >= 0
+
+  claim if succeeds and result == junk.size { identical(fitter, old fitter) }
+  claim if succeeds and count <= junk.size and fitter.settled.size == old fitter.settled.size {
+    result == count
+  }
+
+  spec start = fitter
+  for at, sample in junk {
+    invariant fitter.widths.size == start.widths.size + at
+    invariant fitter.settled.size >= start.settled.size
+    invariant if fitter.settled.size == start.settled.size {
+      fitter.grew_from(start) and fitter.undoable() >= at
+    } else {
+      fitter.undoable() < at
+    }
+
+    _ = fitter.add(sample.point, sample.width)
+  }
+
+  fitter.take_back(count)
+}
+
 spec fn blend(a: F64, b: F64, t: F64) -> F64 { a + (b - a) * t }
 
 // This defines the curve by straight lines alone, so it has no coefficients to get wrong.

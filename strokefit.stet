@@ -10,9 +10,10 @@ import ./src/geometry
 import ./src/knots { Knot }
 import ./src/pieces
 import ./src/promises {
-  all_keep_widths, are_finite, are_widths, begins_stroke, extent, is_faithful, is_unbroken,
-  is_width, refinements_join, refining_keeps_corners, widths_are_still_kept, keeps_corners,
-  marks_only, none_ends_after_the_last, refines, replaces, resumes, shapes, stands_for,
+  all_keep_widths, are_finite, are_widths, begins_stroke, begins_with, extent, is_faithful,
+  is_unbroken, is_width, refinements_join, refining_keeps_corners, widths_are_still_kept,
+  keeps_corners, marks_only, none_ends_after_the_last, refines, replaces, resumes, shapes,
+  stands_for,
 }
 import ./src/widths
 
@@ -124,6 +125,19 @@ pub spec fn Fitter.detected(self) -> [Size] {
 // Returns how many of the latest samples can be taken back.
 pub spec fn Fitter.undoable(self) -> Int { @samples.size - @bookmarks[0].size }
 
+// The fitter is `earlier` with more samples, none of which settled a piece.
+pub spec fn Fitter.grew_from(self, earlier: Fitter) -> Bool {
+  identical(@tolerance, earlier.tolerance)
+    and identical(@finder.rule, earlier.finder.rule)
+    and identical(@finder.found, earlier.finder.found)
+    and identical(@settled, earlier.settled)
+    and begins_with(@samples, earlier.samples)
+    and begins_with(@bookmarks, earlier.bookmarks)
+    and every i in earlier.bookmarks.size..@bookmarks.size {
+      @bookmarks[i].size > earlier.samples.size
+    }
+}
+
 pub spec fn Fitter.has_corners_off(self) -> Bool { @finder.rule.angle is none }
 
 // `tolerance` is how far a sample may be from its curve, in the same units as the points.
@@ -163,6 +177,8 @@ pub fn Fitter.add(edit self, point: Point) -> List<Piece> fails Problem {
     @undoable() == if result.is_empty() { (old self).undoable() + 1 } else { 0 }
   }
 
+  claim if succeeds and result.is_empty() { @grew_from(old self) }
+
   if not point.is_finite() { fail :not_finite(@samples.size) }
 
   @samples.push(point)
@@ -201,6 +217,7 @@ pub fn Fitter.take_back(edit self, count: Int) -> Size {
     and @undoable() == (old self).undoable() - result
   claim identical(@samples, (old @samples)[..old @samples.size - result])
   claim identical(@settled, old @settled) and @finder.found == old @finder.found
+  claim (old self).grew_from(self)
 
   taken = min(count, @samples.size - @bookmarks[0].size)
   @samples.truncate(@samples.size - taken)
@@ -358,6 +375,15 @@ fn stroke(line: Fitter, drawn: [F64], width_tolerance: F64) -> Stroke {
 
 pub spec fn WidthFitter.undoable(self) -> Int { @line.undoable() }
 
+pub spec fn WidthFitter.grew_from(self, earlier: WidthFitter) -> Bool {
+  @line.grew_from(earlier.line)
+    and identical(@width_tolerance, earlier.width_tolerance)
+    and identical(@settled, earlier.settled)
+    and begins_with(@widths, earlier.widths)
+    and begins_with(@reviews, earlier.reviews)
+    and every i in earlier.reviews.size..@reviews.size { @reviews[i].size > earlier.widths.size }
+}
+
 pub spec fn are_valid_for_widths(tolerance: F64, width_tolerance: F64?, options: Options) -> Bool {
   are_valid(tolerance, options) and 0.0 < (width_tolerance else tolerance) < F64.infinity()
 }
@@ -404,6 +430,8 @@ pub fn WidthFitter.add(edit self, point: Point, width: F64) -> List<WidthPiece>
     @undoable() == if result.is_empty() { (old self).undoable() + 1 } else { 0 }
   }
 
+  claim if succeeds and result.is_empty() { @grew_from(old self) }
+
   if not point.is_finite() { fail Problem.not_finite(@widths.size) }
   if not (width.is_finite() and width >= 0.0) { fail WidthProblem.bad_width(@widths.size) }
 
@@ -431,6 +459,7 @@ pub fn WidthFitter.take_back(edit self, count: Int) -> Size {
   claim identical(@line.samples, (old @line.samples)[..old @widths.size - result])
   claim identical(@widths, (old @widths)[..old @widths.size - result])
   claim identical(@settled, old @settled) and @line.finder.found == old @line.finder.found
+  claim (old self).grew_from(self)
 
   spec earlier = stroke(@line, @widths, @width_tolerance)
   proof none_ends_after_the_last(shapes(@settled))

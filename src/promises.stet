@@ -189,6 +189,10 @@ pub spec fn resumes(pieces: [Piece], knot: Knot) -> Bool {
   if pieces.size == 0 { knot.sample == 0 } else { ends_at(pieces[pieces.size - 1], knot) }
 }
 
+pub spec fn begins_with<T: Exact>(items: [T], start: [T]) -> Bool {
+  start.size <= items.size and identical(items[..start.size], start)
+}
+
 pub spec fn is_width(width: F64) -> Bool { 0.0 <= width < F64.infinity() }
 
 pub spec fn are_widths(drawn: [F64]) -> Bool {
