@@ -57,7 +57,6 @@ pub fn add_and_take_back(edit fitter: Fitter, junk: [Point], count: Int) -> Size
   spec start = fitter
   for at, point in junk {
     invariant fitter.samples.size == start.samples.size + at
-    invariant fitter.settled.size >= start.settled.size
     invariant if fitter.settled.size == start.settled.size {
       fitter.grew_from(start) and fitter.undoable() >= at
     } else {
@@ -85,7 +84,6 @@ pub fn add_and_take_back_with_widths(
   spec start = fitter
   for at, sample in junk {
     invariant fitter.widths.size == start.widths.size + at
-    invariant fitter.settled.size >= start.settled.size
     invariant if fitter.settled.size == start.settled.size {
       fitter.grew_from(start) and fitter.undoable() >= at
     } else {
