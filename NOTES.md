@@ -1,7 +1,7 @@
 # Notes
 
 ## Open questions
-- May taking back withdraw a settled piece? The ticket doesn't name rule 4, and an app has painted that piece for good. Keeping the piece but not the sample that settled it would leave a trace, against rule 15. So we stop at that sample, and return the smaller number. The cost is that a flick or a guess that settles a piece stays in the stroke. To be rid of those too, either the call has to tell the app what to erase, or the app needs a way to add a sample that settles nothing yet.
+- May taking back withdraw a settled piece? The ticket doesn't name rule 4, and an app has painted that piece for good. Keeping the piece but not the sample that settled it would leave a trace, against rule 15. So we stop at that sample, and return the smaller number. The cost is that a flick or a guess that settles a piece stays in the stroke. With two guesses a frame on test/take_back.stet's handwriting, that happened on 3% of frames if the app then skipped the real samples that they stood for. If it didn't, it happened on 16%, and there were nearly six times as many pieces. To be rid of those too, either the call has to tell the app what to erase, or the app needs a way to add a sample that settles nothing yet.
 
 ## Rules that must always hold
 1. Every sample lies within the tolerance of the curve that replaces it.

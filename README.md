@@ -29,6 +29,7 @@ tail: samples 50 to 100
 |-|-|
 | `Fitter.new(tolerance)` | Starts a stroke. |
 | `fitter.add(point)` | Adds a sample, and returns the pieces that it settles. You can paint those once and for all. |
+| `fitter.take_back(count)` | Takes back up to `count` of the latest samples, and returns how many went. |
 | `fitter.tail()` | Returns provisional pieces for the rest of the stroke. Repaint those on each frame. |
 | `fitter.pieces()` | Returns the settled pieces and then the tail. When the pen lifts, this is the finished stroke. |
 | `fitter.settled`, `fitter.samples` | Hold all the settled pieces, and all the samples. |
@@ -43,6 +44,34 @@ A `Piece` has a `curve`, the indexes of its `first` and `last` samples (inclusiv
 **Speed.** A typical stroke takes about 3 µs a sample, so a million samples take about 3 seconds. `tail()` refits all the unsettled samples, which took 0.3 ms for 200 or so. A straight line or a resting pen doesn't settle, so there each call takes longer than the last.
 
 demo/main.stet fits five shaky strokes, one of them tapered, and draws them: `stet run demo/main.stet > strokes.svg`.
+
+## Taking samples back
+If the latest samples turn out to be junk, take them back. The stroke is then as if they had never been added, and drawing can go on.
+
+```stet
+import ink/strokefit { Fitter, Point }
+
+fn main() {
+  var fitter = Fitter.new(0.5)
+  for i in 0..=100 { _ = fitter.add(Point { x: F64(i), y: 0.0 }) }
+
+  // The pen flicks as it lifts.
+  for y in [3.0, 7.0] { _ = fitter.add(Point { x: 101.0, y }) }
+  Console.print("took back {fitter.take_back(2)}")
+
+  for piece in fitter.pieces() { Console.print("samples {piece.first} to {piece.last}") }
+}
+```
+```text
+took back 2
+samples 0 to 100
+```
+
+**Fewer may go than you asked for, so look at the number.** A settled piece never changes, and you may have painted it. So a sample whose `add` returned a piece stays, along with all before it. In our test's handwriting, that's about 1 sample in 30.
+
+**If a tablet's guess stays,** skip the real sample that it stood for. Otherwise the stroke steps back on itself, which makes false corners. To be sure that no guess stays, add the guesses to a `copy` of the fitter instead, though copying takes longer as the stroke grows.
+
+**Speed.** Taking back two samples takes under 0.1 µs, after one word or after 200,000 samples of handwriting.
 
 ## Widths
 If each sample has a width, as from a stylus's pressure, use a `WidthFitter`.
@@ -75,6 +104,7 @@ samples 180 to 200: widths 10.0, 5.0, 0.0
 |-|-|
 | `WidthFitter.new(tolerance, width_tolerance)` | Starts a stroke. The width tolerance defaults to the tolerance. `options:` is as above. |
 | `fitter.add(point, width)` | Adds a sample, and returns the pieces that it settles. A width is in the points' units. |
+| `fitter.take_back(count)` | Is as above. Each sample goes with its width. |
 | `fitter.tail()`, `fitter.pieces()`, `fitter.settled` | Are as above. |
 | `fitter.points()`, `fitter.widths` | Give all the samples. |
 | `strokefit.fit_with_widths(samples, tolerance, width_tolerance)` | Fits a whole stroke of `WidthSample { point, width }` at once, with the same result. |
@@ -88,13 +118,15 @@ A `WidthPiece` has the fields of a `Piece`, which `plain()` returns, and a `widt
 **Speed.** Widths take a typical stroke to about 7 µs a sample.
 
 ## What's proved
-These hold after every point, for the settled pieces and the tail together.
+These hold after every point that's added or taken back, for the settled pieces and the tail together.
 - Every sample lies within the tolerance of the curve that replaces it, and the curve meets its samples in the order that they were drawn. So it can't skip a stretch where the pen went back over its own line.
 - The sample ranges cover the stroke in order and share only their endpoints, and each curve begins exactly where the one before it ends.
 - The first curve starts exactly on the first sample, and the last one ends exactly on the last. A single sample's dot has all four points on it.
 - At each detected corner, one curve ends exactly on that sample and the next begins there. Those pieces are marked `ends_at_corner`, and no others are. The last piece is never marked, and with `corner_angle: none` no piece is. Finding the corners is only tested, and so is that one in the tail is still there after more points.
 - A settled piece never changes.
 - `fit` gives exactly the pieces that a `Fitter` hands out, from each `add` and then from `tail()`.
+- `take_back` returns exactly how many samples went, and they're the latest. That's as many as you asked for, or else all those since the last `add` that settled a piece, or since the start if none has.
+- Adding samples and taking them back leaves the fitter exactly as it was, so they leave no trace in any later answer.
 - Curves have finite coordinates, however large or small the numbers are.
 - Only bad input is refused, and a refused point changes nothing.
 - Fitting always ends, and no index goes out of range.
@@ -112,10 +144,10 @@ They all hold for a `WidthFitter` and `fit_with_widths` too, and so do these.
 - A few curves are enough, and they settle while the stroke goes on.
 - Curves meet without a kink, except at corners, and within 0.8 tolerances of their shared sample.
 - On its way from one sample to the next, a curve stays within the tolerance, plus a quarter of their distance, of the segment that joins those two.
-- The line has no spike or loop where the pen turned gently, however far apart the samples are, and whether or not it paused.
+- The line has no spike or loop where the pen turned gently, however far apart the samples are, and whether or not it paused. NOTES.md has a rare known fault in this.
 - Those hold with widths too. Across a blot, the line leaves in the direction that it arrived.
 - From one sample to the next, the width stays between their two widths, give or take the width tolerance.
 - A stroke has the same corners with widths as without. If its width never changes, it has the same curves and ranges too.
 - Noise in the widths is smoothed away, and pieces that only the width needs are few, and settle while the stroke goes on.
 
-NOTES.md says which of these give way at the limits of F64. tests/rules.tests and tests/width_rules.tests check generated strokes against the rules, using geometry of their own. test/large.stet runs strokes of 200,000 samples.
+NOTES.md says which of these give way at the limits of F64. tests/rules.tests and tests/width_rules.tests check generated strokes against the rules, using geometry of their own. test/large.stet runs strokes of 200,000 samples, and test/take_back.stet times taking back.
