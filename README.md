@@ -119,14 +119,15 @@ A `WidthPiece` has the fields of a `Piece`, which `plain()` returns, and a `widt
 
 ## What's proved
 These hold after every point that's added or taken back, for the settled pieces and the tail together.
-- Every sample lies within the tolerance of the curve that replaces it, and the curve meets its samples in the order that they were drawn. So it can't skip a stretch where the pen went back over its own line.
+- Every sample lies within the tolerance of the curve that replaces it, and the curve meets its samples in the order that they were drawn. Where the curve goes between two samples is only tested, and if they're far apart, it can swing out by many tolerances.
 - The sample ranges cover the stroke in order and share only their endpoints, and each curve begins exactly where the one before it ends.
 - The first curve starts exactly on the first sample, and the last one ends exactly on the last. A single sample's dot has all four points on it.
-- At each detected corner, one curve ends exactly on that sample and the next begins there. Those pieces are marked `ends_at_corner`, and no others are. The last piece is never marked, and with `corner_angle: none` no piece is. Finding the corners is only tested, and so is that one in the tail is still there after more points.
+- At each detected corner, one curve ends exactly on that sample and the next begins there. Finding the corners is only tested. Until a corner has settled, more points may move it.
+- A piece is marked `ends_at_corner` exactly when it ends at a detected corner. The last piece is never marked, and with `corner_angle: none` no piece is.
 - A settled piece never changes.
 - `fit` gives exactly the pieces that a `Fitter` hands out, from each `add` and then from `tail()`.
-- `take_back` returns exactly how many samples went, and they're the latest. That's as many as you asked for, or else all those since the last `add` that settled a piece, or since the start if none has.
-- Adding samples and taking them back leaves the fitter exactly as it was, so they leave no trace in any later answer.
+- `take_back` removes the latest samples, and returns exactly how many went. It removes as many as you ask for, unless it runs out, or comes to a sample whose `add` settled a piece. That sample stays.
+- The samples that went leave no trace: the fitter is exactly as it was before they were added.
 - Curves have finite coordinates, however large or small the numbers are.
 - Only bad input is refused, and a refused point changes nothing.
 - Fitting always ends, and no index goes out of range.
@@ -137,13 +138,13 @@ They all hold for a `WidthFitter` and `fit_with_widths` too, and so do these.
 - The width is never negative or infinite, at any `t` from 0 to 1.
 - A settled piece's width never changes.
 
-**Where the proof of the tolerance stops.** Distances are measured in F64, by formulas in src/promises.stet that call none of the fitting code. proved.stet shows that those agree with de Casteljau's construction, to 1e-13 of the curve's largest coordinate, and with Pythagoras, to 1e-13 of the tolerance. That's proved where the largest coordinate and the tolerance are each between 1e-12 and 1e12. Beyond those, the samples are still near by the formulas, but the formulas' accuracy is only tested. A sample has to be near by the tolerance less an allowance for rounding, which is 2e-15 of the curve's largest coordinate. That this allowance is enough is only tested. A width is measured as `width.at(t)` gives it, by the same formula. That the exact cubic is within the width tolerance too is only tested.
+**Rounding.** The proofs measure distances and widths in F64, by the formulas in src/promises.stet, which call none of the fitting code. The fitter leaves a little room for rounding, so that the exact curve and width keep to their tolerances too. That this room is enough is only tested. The formulas are proved to agree with the textbook ones, to 1e-13 of the curve's largest coordinate or of the tolerance, where those two are each between 1e-12 and 1e12. Outside that range, their accuracy is only tested.
 
 ## What's only tested
-- Sharp turns are found, even just over a reach apart, and jitter and wide bends aren't mistaken for them. The stroke turns by the corner angle at each marked corner.
+- Sharp turns are found, even just over a reach apart, and jitter and wide bends aren't mistaken for them. The stroke turns by at least the corner angle at each marked corner. On a shaky or whole-pixel stroke, a sharp turn is now and then missed (REVIEWS.md).
 - A few curves are enough, and they settle while the stroke goes on.
 - Curves meet without a kink, except at corners, and within 0.8 tolerances of their shared sample.
-- On its way from one sample to the next, a curve stays within the tolerance, plus a quarter of their distance, of the segment that joins those two.
+- Between two samples, a curve strays from the straight line that joins them by no more than the tolerance plus a quarter of their distance. That's loose enough for a quick, straight stroke to come out as an S (REVIEWS.md).
 - The line has no spike or loop where the pen turned gently, however far apart the samples are, and whether or not it paused. NOTES.md has a rare known fault in this.
 - Those hold with widths too. Across a blot, the line leaves in the direction that it arrived.
 - From one sample to the next, the width stays between their two widths, give or take the width tolerance.
