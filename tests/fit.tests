@@ -1,12 +1,8 @@
-import strokefit { Options, Piece, Problem, fit }
-import ./rules
+import strokefit { Options, Problem, fit }
+import ./rules { corners_of }
 import ./strokes { Gestures, Jitter, circle, jittered, point, polyline, scribble, traced, waves }
 
 const no_corners = Options { corner_angle: none }
-
-fn corners_of(pieces: [Piece]) -> List<Size> {
-  pieces.filter(piece => piece.ends_at_corner).map(piece => piece.last)
-}
 
 test "any scribble keeps the rules" (gestures: Gestures, jitter: Jitter, seed: u8) {
   samples = scribble(gestures, jitter, seed)

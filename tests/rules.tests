@@ -210,10 +210,34 @@ pub fn expect_sharp_corners(samples: [Point], pieces: [Piece], tolerance: F64) {
   }
 }
 
+pub fn corners_of(pieces: [Piece]) -> List<Size> {
+  pieces.filter(piece => piece.ends_at_corner).map(piece => piece.last)
+}
+
+// Returns points all along the pieces.
+pub fn drawn_line(pieces: [Piece]) -> List<Point> {
+  pieces.flat_map(piece => List.filled_by(65, i => point_on(piece.curve, F64(i) / 64.0)))
+}
+
+// Returns the furthest that the drawn line gets from the straight steps that join the samples.
+pub fn strays(samples: [Point], pieces: [Piece]) -> F64 {
+  var furthest = 0.0
+  for point in drawn_line(pieces) {
+    var nearest = F64.infinity()
+    for i in 1..samples.size {
+      nearest = min(nearest, gap_to_segment(point, samples[i - 1], samples[i]))
+    }
+
+    furthest = max(furthest, nearest)
+  }
+
+  furthest
+}
+
 // Returns the most that the drawn line turns anywhere, measured `reach` to each side. Unlike
 // expect_clean_joins, this sees a kink inside a curve.
 pub fn sharpest_turn(pieces: [Piece], reach: F64) -> F64 {
-  line = pieces.flat_map(piece => List.filled_by(65, i => point_on(piece.curve, F64(i) / 64.0)))
+  line = drawn_line(pieces)
   var sharpest = 0.0
   for i, middle in line {
     from = line[..i].last_where(point => gap(point, middle) >= reach) else continue

@@ -6,6 +6,8 @@ import strokefit { Point }
 
 pub fn point(x: F64, y: F64) -> Point { Point { x, y } }
 
+pub fn at_cells(cells: [(Int, Int)]) -> List<Point> { cells.map(((x, y)) => point(F64(x), F64(y))) }
+
 // Samples a shape as its parameter goes from 0 to 1.
 pub fn traced(count: Size, shape: fn(F64) -> Point) -> List<Point> {
   List.filled_by(count, i => shape(F64(i) / F64(count - 1)))

@@ -5,7 +5,7 @@ import strokefit {
   Options, Piece, Point, Problem, WidthFitter, WidthPiece, WidthProblem, WidthSample, fit,
   fit_with_widths,
 }
-import ./rules
+import ./rules { corners_of }
 import ./strokes {
   Gestures, Jitter, Pressure, circle, jittered, point, polyline, pressed, scribble, waves,
   with_pauses,
@@ -39,10 +39,6 @@ fn traced(pieces: [WidthPiece]) -> List<WidthSample> {
   pieces.flat_map(piece => List.filled_by(1001, i => {
     WidthSample { point: piece.curve.at(F64(i) / 1000.0), width: piece.width.at(F64(i) / 1000.0) }
   }))
-}
-
-fn corners_of(pieces: [Piece]) -> List<Size> {
-  pieces.filter(piece => piece.ends_at_corner).map(piece => piece.last)
 }
 
 test "a width that rises evenly is one piece" {
