@@ -234,6 +234,28 @@ pub fn strays(samples: [Point], pieces: [Piece]) -> F64 {
   furthest
 }
 
+// Says whether some straight line is within the tolerance of all the samples. If so, they fit in a
+// strip that has two of them on one edge.
+pub fn is_straight(samples: [Point], tolerance: F64) -> Bool {
+  samples.any(a => samples.any(b => {
+    along = (b - a).normalize() else return false
+    samples.all(sample => -1e-9 <= along.cross(sample - a) / tolerance <= 2.0 + 1e-9)
+  }))
+}
+
+// Where the samples from one end or corner to the next are straight, the line stays within two
+// tolerances of their steps.
+pub fn expect_straight_runs_kept(samples: [Point], pieces: [Piece], tolerance: F64) {
+  var from = 0
+  for i, piece in pieces {
+    if not piece.ends_at_corner and i < pieces.size - 1 { continue }
+
+    run = samples[pieces[from].first..=piece.last]
+    if is_straight(run, tolerance) { expect strays(run, pieces[from..=i]) <= 2.0 * tolerance }
+    from = i + 1
+  }
+}
+
 // Returns the most that the drawn line turns anywhere, measured `reach` to each side. Unlike
 // expect_clean_joins, this sees a kink inside a curve.
 pub fn sharpest_turn(pieces: [Piece], reach: F64) -> F64 {

@@ -59,6 +59,21 @@ pub fn flourish(seed: Int) -> List<Point> {
   samples
 }
 
+// A stroke from the origin that stays within 1 of a straight line. It rests, creeps and leaps along
+// that line, and sometimes slips back.
+pub fn dash(seed: Int) -> List<Point> {
+  var rng = random.new(seed), along = 0.0, samples = List<Point>()
+  angle = rng.float() * tau
+  heading = point(angle.cos(), angle.sin())
+  for _ in 0..3 + rng.below(7) {
+    aside = [-1.0, 0.0, 1.0, 2.0 * rng.float() - 1.0][rng.below(4)]
+    samples.push(heading * along + heading.perpendicular() * aside)
+    along += [0.0, 1.0, 4.0, 10.0, 200.0][rng.below(5)] * (1.4 * rng.float() - 0.4)
+  }
+
+  samples.map(sample => sample - samples[0])
+}
+
 // Repeats each sample, up to twice.
 pub fn with_pauses(samples: [Point], seed: Int) -> List<Point> {
   var rng = random.new(seed), paused = List<Point>()
