@@ -9,7 +9,7 @@
 3. A corner that was detected is never smoothed over: one curve ends exactly on it, and the next begins there.
 4. A settled piece never changes, in shape or in width, whether I add samples or take them back.
 5. The line has no gaps, and no kinks except at corners. At the limits of F64 a join may kink too: where the tolerance is under about 1e-12 of the coordinates, or distances are above about 1e150 or below about 1e-150.
-6. A curve doesn't swing out to where my pen never went, and has no spike or loop where my pen turned gently.
+6. A curve doesn't swing out to where my pen never went, and has no spike or loop where my pen turned gently. A stroke that I drew straight stays straight, and doesn't run on past where my pen turned back. README.md gives the limits.
 7. A sample that's refused leaves my stroke as it was.
 8. The line starts and ends exactly where my stroke does, and meets my samples in the order that I drew them.
 9. A piece is marked as ending at a corner only where one was detected, and never if I turn corners off.
@@ -43,6 +43,7 @@ Curves may change from one version to the next wherever they break one of these.
 - Any finite numbers are accepted, even at the limits of F64.
 - If the tolerance is under about 1e-12 of the coordinates, rounding a control point can leave a kink at a join: half a degree at 1e-13, and some ten degrees at 4e-15.
 - If the tolerance is lost in the coordinates' rounding (under about 4e-15 of them), each step from one point to another gets its own curve.
+- A straight run may stray by more than two tolerances there too, or along a step of over 1e8 tolerances. Keeping it closer would leave a kink (rule 5).
 - Distances above about 1e150 or below about 1e-150 can't be squared. Rules 1 to 4 and 7 to 16 still hold there, but corners may be missed, joins may kink, and there may be a curve for each sample.
 
 ### Widths

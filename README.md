@@ -39,6 +39,8 @@ A `Piece` has a `curve`, the indexes of its `first` and `last` samples (inclusiv
 
 **Make the tolerance about twice the jitter.** The curves have to follow any noise that's larger than the tolerance, and that takes many of them. For whole-pixel coordinates, use 1 or more.
 
+**Between samples,** the line has to guess where the pen went. If the samples from one end or corner to the next all lie within the tolerance of some straight line, it stays within two tolerances of the straight steps that join them. Elsewhere it may leave a step by the tolerance plus a quarter of the step's length, so that quick round strokes stay round.
+
 **A corner** is a turn of at least 60 degrees, measured 4 tolerances to each side. To change that, pass `Fitter.new` or `fit` a last argument such as `strokefit.Options { corner_angle: 40.0, corner_reach: 6.0 }`. With `corner_angle: none`, the whole stroke is smooth.
 
 **Speed.** A typical stroke takes about 3 µs a sample, so a million samples take about 3 seconds. `tail()` refits all the unsettled samples, which took 0.3 ms for 200 or so. A straight line or a resting pen doesn't settle, so there each call takes longer than the last.
@@ -119,7 +121,7 @@ A `WidthPiece` has the fields of a `Piece`, which `plain()` returns, and a `widt
 
 ## What's proved
 These hold after every point that's added or taken back, for the settled pieces and the tail together.
-- Every sample lies within the tolerance of the curve that replaces it, and the curve meets its samples in the order that they were drawn. Where the curve goes between two samples is only tested, and if they're far apart, it can swing out by many tolerances.
+- Every sample lies within the tolerance of the curve that replaces it, and the curve meets its samples in the order that they were drawn. Where the curve goes between two samples is only tested.
 - The sample ranges cover the stroke in order and share only their endpoints, and each curve begins exactly where the one before it ends.
 - The first curve starts exactly on the first sample, and the last one ends exactly on the last. A single sample's dot has all four points on it.
 - At each detected corner, one curve ends exactly on that sample and the next begins there. Finding the corners is only tested. Until a corner has settled, more points may move it.
@@ -144,7 +146,7 @@ They all hold for a `WidthFitter` and `fit_with_widths` too, and so do these.
 - Sharp turns are found, even just over a reach apart, and jitter and wide bends aren't mistaken for them. The stroke turns by at least the corner angle at each marked corner. On a shaky or whole-pixel stroke, a sharp turn is now and then missed (REVIEWS.md).
 - A few curves are enough, and they settle while the stroke goes on.
 - Curves meet without a kink, except at corners, and within 0.8 tolerances of their shared sample.
-- Between two samples, a curve strays from the straight line that joins them by no more than the tolerance plus a quarter of their distance. That's loose enough for a quick, straight stroke to come out as an S (REVIEWS.md).
+- Between two samples, a curve strays from the straight line that joins them by no more than the tolerance plus a quarter of their distance. A straight run stays within two tolerances of its steps, so it neither swings out nor runs on past where the pen turned back.
 - The line has no spike or loop where the pen turned gently, however far apart the samples are, and whether or not it paused. NOTES.md has a rare known fault in this.
 - Those hold with widths too. Across a blot, the line leaves in the direction that it arrived.
 - From one sample to the next, the width stays between their two widths, give or take the width tolerance.

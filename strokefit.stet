@@ -185,12 +185,12 @@ pub fn Fitter.add(edit self, point: Point) -> List<Piece> fails Problem {
   start = anchor(@samples, @settled)
   var finished = List<Piece>()
   if @finder.advance(@samples) is some(corner) {
-    finished = pieces.between(@samples, start, knots.corner(@samples, corner), @tolerance)
+    finished = pieces.between(@samples, start, knots.corner(@samples, corner), @tolerance, corner)
     @next_review = corner
   } else if @finder.decided() > max(@next_review, start.sample) {
     // Settling any further than this could smooth over a corner that we haven't seen yet.
     end = knots.loose(@samples, start.sample, @finder.decided(), @tolerance)
-    finished = pieces.between(@samples, start, end, @tolerance)
+    finished = pieces.between(@samples, start, end, @tolerance, end.sample)
     finished.truncate(max(finished.size - held_back, 0))
 
     // A review refits all that's unsettled, so waiting for that to grow by a quarter keeps the
@@ -236,6 +236,15 @@ pub fn Fitter.tail(self) -> List<Piece> {
   claim if @samples.size > 1 { keeps_corners(result, @finder.at_end(@samples)) }
   claim marks_only(result, @detected())
 
+  @tail_judged_to(@samples.size)
+}
+
+// Returns the tail, with only the samples up to `horizon` deciding whether its course is straight.
+fn Fitter.tail_judged_to(self, horizon: Size) -> List<Piece> {
+  claim replaces(@settled + result, @samples, @tolerance)
+  claim if @samples.size > 1 { keeps_corners(result, @finder.at_end(@samples)) }
+  claim marks_only(result, @detected())
+
   if @samples.size <= 1 { return @samples.map(pieces.dot) }
 
   var tail = List<Piece>(), start = anchor(@samples, @settled)
@@ -246,11 +255,12 @@ pub fn Fitter.tail(self) -> List<Piece> {
     invariant keeps_corners(tail, last_corners[..at]) and marks_only(tail, last_corners)
 
     end = knots.corner(@samples, corner)
-    tail.append(pieces.between(@samples, start, end, @tolerance))
+    tail.append(pieces.between(@samples, start, end, @tolerance, horizon))
     start = end
   }
 
-  tail + pieces.between(@samples, start, knots.pinned(@samples, @samples.size - 1), @tolerance)
+  last = knots.pinned(@samples, @samples.size - 1)
+  tail + pieces.between(@samples, start, last, @tolerance, horizon)
 }
 
 // Returns the settled pieces and then the tail. Once the pen lifts, this is the finished stroke.
@@ -479,7 +489,9 @@ fn WidthFitter.review(edit self) -> List<WidthPiece> {
   claim identical(@line, Fitter { ..old @line, settled: @line.settled, bookmarks: @line.bookmarks })
   claim if result.is_empty() { identical(@line, old @line) } else { @undoable() == 0 }
 
-  (guides, decided) = (@line.tail(), @line.finder.decided())
+  // A corner could still turn up just after `decided`, and leave a straight run before it.
+  decided = @line.finder.decided()
+  guides = @line.tail_judged_to(decided + 1)
   tail = cuts.cut_all(stroke(@line, @widths, @width_tolerance), guides, is_free_after(@settled))
   finished = copy tail[..finished_count(tail, guides, decided)]
   curves = finished.map(piece => piece.plain())

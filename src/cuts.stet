@@ -153,6 +153,7 @@ fn guide_for(stroke: Stroke, piece: Piece, starts_freely: Bool) -> Guide {
 
   // A piece doesn't keep its times, but fitting it again from the same knots finds the same ones.
   times = one_curve.timetable(
+    piece.curve,
     stroke.points[piece.first..=piece.last],
     if starts_freely { Knot { ..start, direction: none } } else { start },
     if piece.last == stroke.points.size - 1 { Knot { ..end, direction: none } } else { end },
@@ -210,8 +211,9 @@ fn one_step(stroke: Stroke, guide: Guide, from: Stop) -> (WidthPiece, Stop) {
 
   // The guide may waver inside a patch of jitter, and a bridge's long handles would make a hook of
   // that. So we keep the guide's own shape wherever it's near enough.
-  if not one_curve.stays_near(piece.curve, before, after, stroke.tolerance) {
-    piece.curve = one_curve.bridge(from.knot, to.knot, distance(before, after), stroke.tolerance)
+  if not one_curve.stays_near(piece.curve, before, after, stroke.tolerance, :winding) {
+    gap = distance(before, after)
+    piece.curve = one_curve.bridge(from.knot, to.knot, gap, stroke.tolerance, :straight)
   }
 
   (with_width(piece, ramp(stroke.widths[first], stroke.widths[piece.last])), to)

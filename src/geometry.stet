@@ -20,6 +20,18 @@ pub fn nearest_on_segment(point: Point, a: Point, b: Point) -> Point {
   a + direction * (point - a).dot(direction).clamp(0.0, distance(a, b))
 }
 
+// Returns true whenever some straight line is within the tolerance of all the points, and for a few
+// that come close to that. Any three such points make a triangle that's at most two tolerances
+// high, measured from its longest side.
+pub fn may_be_straight(points: [Point], tolerance: F64) -> Bool {
+  a = points.first() else return true
+  b = points.max_by(point => (point - a).length_squared()) else return true
+
+  // The extra is for rounding.
+  (height, base) = (2.001 * tolerance, distance(a, b))
+  points.all(point => (b - a).cross(point - a).abs() <= height * max(base, distance(b, point)))
+}
+
 // A cubic Bézier curve. Its points are in the order that SVG and canvases take them.
 pub data Cubic { start: Point, control1: Point, control2: Point, end: Point }
 

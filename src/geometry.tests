@@ -1,4 +1,5 @@
 import vectors { vec2 }
+import ../tests/strokes { circle, dash }
 
 const arch = Cubic {
   start: vec2(0.0, 0.0),
@@ -31,6 +32,11 @@ test "is_within includes its boundary, at any scale" {
 }
 
 expect not is_within(vec2(F64.nan(), 0.0), vec2(0.0, 0.0), 1.0)
+
+test "any straight stroke may be straight, and an arc may not" (seed: u16) {
+  expect may_be_straight(dash(seed), 1.0)
+  expect not may_be_straight(circle(13, 16.0)[..3], 1.0)
+}
 
 test nearest_on_segment {
   vec2(1.0, 3.0), vec2(0.0, 0.0), vec2(4.0, 0.0)  => vec2(1.0, 0.0)

@@ -14,7 +14,7 @@ const min_window = 3.0  // This is in tolerances.
 const max_jitter = 2.0
 
 // How far a join may move off its sample to shed that sample's noise, in tolerances.
-const max_shift = 0.8
+pub const max_shift = 0.8
 
 // `point` is where the curves meet, and stands for the sample whose index is `sample`. At a smooth
 // join, both curves follow `direction`, which is a unit vector. Elsewhere they're free to turn.

@@ -25,27 +25,39 @@ const min_handle = 0.02
 // would have no direction, and would hide a kink between its neighbors.
 const resting_handle = 0.1
 
+// Sparse samples don't say just where the pen went. On a winding course a curve may bulge between
+// them, so that round strokes stay round. On a straight one it has to keep close to the steps.
+pub type Course = straight | winding
+
 // `worst` is the index in the run of the sample that was furthest from the last curve tried.
 pub type Attempt = fits(Cubic) | misses(Size)
 
 // Looks for a curve from `start` to `end` that passes within the tolerance of the samples between,
 // in order. `run` includes the knots' own samples.
-pub fn attempt(run: [Point], start: Knot, end: Knot, tolerance: F64) -> Attempt {
+pub fn attempt(run: [Point], start: Knot, end: Knot, tolerance: F64, course: Course) -> Attempt {
   require run.size >= 3
 
   claim is_sound(result, run, start, end, tolerance)
 
   if run.any(sample => is_lost_in_rounding(tolerance, sample)) { return :misses(run.size / 2) }
-  search(run, start, end, tolerance).0
+  search(run, start, end, tolerance, (curve, times) => {
+    stays_on_path(curve, run, times, tolerance, course)
+  }).0
 }
 
-// Returns the `t` that each sample is matched with, on the curve that's fitted between these knots.
-pub fn timetable(run: [Point], start: Knot, end: Knot, tolerance: F64) -> List<F64> {
+// Returns the `t` that each sample is matched with, on a curve that was fitted between these knots.
+pub fn timetable(curve: Cubic, run: [Point], start: Knot, end: Knot, tolerance: F64) -> List<F64> {
   require run.size >= 2
 
   claim result.size == run.size
 
-  if run.size == 2 { [0.0, 1.0] } else { search(run, start, end, tolerance).1 }
+  // A bridge has nothing but repeats of its ends.
+  moved = run.find_where(sample => sample != run[0]) else run.size - 1
+  if run.size == 2 or run[moved..].all(sample => sample == run[moved]) {
+    return List.filled_by(run.size, i => if i < moved { 0.0 } else { 1.0 })
+  }
+
+  search(run, start, end, tolerance, (_, times) => follows(curve, run, times, tolerance)).1
 }
 
 spec fn is_sound(outcome: Attempt, run: [Point], start: Knot, end: Knot, tolerance: F64) -> Bool {
@@ -57,8 +69,15 @@ spec fn is_sound(outcome: Attempt, run: [Point], start: Knot, end: Knot, toleran
   }
 }
 
-// Returns the outcome, and the samples' times on the last curve tried.
-fn search(run: [Point], start: Knot, end: Knot, tolerance: F64) -> (Attempt, List<F64>) {
+// Tries ever better curves until one passes the samples, and `will_do` accepts it with their times.
+// Returns the outcome, and the times on the last curve tried.
+fn search(
+  run: [Point],
+  start: Knot,
+  end: Knot,
+  tolerance: F64,
+  will_do: fn(Cubic, [F64]) -> Bool,
+) -> (Attempt, List<F64>) {
   require run.size >= 3
 
   claim is_sound(result.0, run, start, end, tolerance) and result.1.size == run.size
@@ -81,7 +100,9 @@ fn search(run: [Point], start: Knot, end: Knot, tolerance: F64) -> (Attempt, Lis
     for i in 1..run.size - 1 { times[i] = newton_step(curve, run[i], times[i]) }
     put_in_order(edit times)
 
-    if follows(curve, run, times, tolerance) { return (:fits(curve), times) }
+    if passes_samples(curve, run, times, tolerance) and will_do(curve, times) {
+      return (:fits(curve), times)
+    }
 
     (furthest, error) = worst_sample(curve, run, times)
     worst = furthest
@@ -104,16 +125,33 @@ fn is_lost_in_rounding(tolerance: F64, sample: Point) -> Bool {
 
 // Returns a curve between the knots of two samples that are `gap` apart, and have nothing between
 // them but repeats.
-pub fn bridge(start: Knot, end: Knot, gap: F64, tolerance: F64) -> Cubic {
+pub fn bridge(start: Knot, end: Knot, gap: F64, tolerance: F64, course: Course) -> Cubic {
   claim runs_between(result, start.point, end.point)
   claim if start.point.is_finite() and end.point.is_finite() { is_finite(result) }
 
-  guess = first_guess(start, end, gap * max_bulge)
+  var guess = first_guess(start, end, gap * max_bulge)
+  guess.control1 = reined_in(guess.control1, start.point, end.point, tolerance, course)
+  guess.control2 = reined_in(guess.control2, end.point, start.point, tolerance, course)
   curve = with_forward_handles(guess, start.direction, end.direction, tolerance * resting_handle)
   if curve.control1.is_finite() and curve.control2.is_finite() { return curve }
 
   // The gap overflowed.
   Cubic { ..curve, control1: start.point, control2: end.point }
+}
+
+// Shortens the handle at a bridge's `near` end, if it would swing out from a straight course. On
+// any course, one that points backward would carry the line on past where the pen turned.
+fn reined_in(control: Point, near: Point, far: Point, tolerance: F64, course: Course) -> Point {
+  if course == :winding and (control - near).dot(far - near) >= 0.0 { return control }
+
+  // Rounding would lose the direction of a handle that's too short, and so leave a kink.
+  if is_lost_in_rounding(tolerance, near) { return control }
+  least_room = 1e-8 * distance(near, far)
+
+  // The ends may be off their samples, which uses up some of the room.
+  room = max((max_straight_swing - knots.max_shift) * tolerance, least_room)
+  swing = distance(control, nearest_on_segment(control, near, far))
+  if swing > room { near + (control - near) * (room / swing) } else { control }
 }
 
 // Returns the curve with its ends moved onto knots that are close to them, and are heading its way.
@@ -248,7 +286,8 @@ pub fn follows(curve: Cubic, run: [Point], times: [F64], tolerance: F64) -> Bool
   claim if result { is_timetable(times, curve, run, tolerance) }
   claim if result and run.size >= 3 { is_finite(curve) }
 
-  passes_samples(curve, run, times, tolerance) and stays_on_path(curve, run, times, tolerance)
+  passes_samples(curve, run, times, tolerance)
+    and stays_on_path(curve, run, times, tolerance, :winding)
 }
 
 fn passes_samples(curve: Cubic, run: [Point], times: [F64], tolerance: F64) -> Bool {
@@ -287,6 +326,10 @@ proof fn only_a_finite_curve_comes_near(curve: Cubic, t: F64, sample: Point, tol
 // distance. It needs some room, or a few samples of a large circle would come out as a polygon.
 const max_bulge = 0.25
 
+// How far it may be from the steps of a straight course, in tolerances. The promise is 2, and the
+// rest is left for cutting the curve to fit its widths, which moves it a little.
+const max_straight_swing = 1.6
+
 // A step of more than this many tolerances isn't jitter, so it shows which way the pen went.
 const min_stride = 4.0
 
@@ -296,13 +339,13 @@ const min_alignment = 0.5
 // Checks that the curve doesn't swing out or double back between one sample and the next. A curve
 // lies inside the hull of its four points, and each section's ends are already known to be near
 // their samples.
-fn stays_on_path(curve: Cubic, run: [Point], times: [F64], tolerance: F64) -> Bool {
+fn stays_on_path(curve: Cubic, run: [Point], times: [F64], tolerance: F64, course: Course) -> Bool {
   require times.size == run.size
 
   for i in 1..run.size {
     (from, to) = (run[i - 1], run[i])
     section = curve.section(times[i - 1], times[i])
-    if not stays_near(section, from, to, tolerance) { return false }
+    if not stays_near(section, from, to, tolerance, course) { return false }
     if distance(from, to) > min_stride * tolerance and not heads_along(section, to - from) {
       return false
     }
@@ -312,10 +355,11 @@ fn stays_on_path(curve: Cubic, run: [Point], times: [F64], tolerance: F64) -> Bo
 }
 
 // Checks that a curve from one sample to the next doesn't swing out.
-pub fn stays_near(curve: Cubic, from: Point, to: Point, tolerance: F64) -> Bool {
+pub fn stays_near(curve: Cubic, from: Point, to: Point, tolerance: F64, course: Course) -> Bool {
   claim if result { curve.control1.is_finite() and curve.control2.is_finite() }
 
-  room = tolerance + max_bulge * distance(from, to)
+  var room = tolerance + max_bulge * distance(from, to)
+  if course == :straight { room = min(room, max_straight_swing * tolerance) }
   for control in [curve.control1, curve.control2] {
     if not is_within(control, nearest_on_segment(control, from, to), room) { return false }
   }

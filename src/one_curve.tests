@@ -6,7 +6,7 @@ const wave = Cubic {
 }
 
 fn free_attempt(run: [Point], tolerance: F64) -> Attempt {
-  attempt(run, knots.pinned(run, 0), knots.pinned(run, run.size - 1), tolerance)
+  attempt(run, knots.pinned(run, 0), knots.pinned(run, run.size - 1), tolerance, :winding)
 }
 
 test "it finds the curve that the samples came from, though they're unevenly spaced" {
@@ -22,7 +22,7 @@ test "it keeps to the directions of smooth knots" {
   arriving = vec2(1.0.cos(), 1.0.sin())
   start = Knot { sample: 0, point: run[0], direction: vec2(1.0, 0.0) }
   end = Knot { sample: 20, point: run[20], direction: arriving }
-  :fits(curve) = attempt(run, start, end, 0.05) else panic("no curve fits")
+  :fits(curve) = attempt(run, start, end, 0.05, :winding) else panic("no curve fits")
   expect curve.control1.y == 0.0 and curve.control1.x > 0.0
   expect distance((curve.end - curve.control2).normalize_or_zero(), arriving) < 1e-12
 }
@@ -41,7 +41,7 @@ test "a Newton step lands on the nearest point of a straight curve" {
 test "a curve that passes the samples but swings out between them is rejected" {
   run = [wave.start, wave.at(0.5), wave.end]
   expect passes_samples(wave, run, [0.0, 0.5, 1.0], 0.1)
-  expect not stays_on_path(wave, run, [0.0, 0.5, 1.0], 0.1)
+  expect not stays_on_path(wave, run, [0.0, 0.5, 1.0], 0.1, :winding)
 }
 
 test "times that are out of order meet halfway, and the rest stay put" {
@@ -59,13 +59,20 @@ test "a control point may be off the path by the tolerance plus a quarter of the
   (height, is_allowed) = each((10.999, true), (11.001, false))
   (start, end) = (vec2(0.0, 0.0), vec2(40.0, 0.0))
   arch = Cubic { start, control1: vec2(10.0, height), control2: vec2(30.0, height), end }
-  expect stays_on_path(arch, [start, end], [0.0, 1.0], 1.0) == is_allowed
+  expect stays_on_path(arch, [start, end], [0.0, 1.0], 1.0, :winding) == is_allowed
+}
+
+test "on a straight course it may only be off by 1.6 tolerances" {
+  (height, is_allowed) = each((1.599, true), (1.601, false))
+  (start, end) = (vec2(0.0, 0.0), vec2(40.0, 0.0))
+  arch = Cubic { start, control1: vec2(10.0, height), control2: vec2(30.0, height), end }
+  expect stays_on_path(arch, [start, end], [0.0, 1.0], 1.0, :straight) == is_allowed
 }
 
 test "the timetable is that of the curve that fits, however the pen's speed changes" {
   power = each(0.7, 1.0, 2.0)
   run = List.filled_by(41, i => wave.at((F64(i) / 40.0).pow(power)))
   :fits(curve) = free_attempt(run, 1.0) else panic("no curve fits")
-  times = timetable(run, knots.pinned(run, 0), knots.pinned(run, 40), 1.0)
-  expect passes_samples(curve, run, times, 1.0) and stays_on_path(curve, run, times, 1.0)
+  times = timetable(curve, run, knots.pinned(run, 0), knots.pinned(run, 40), 1.0)
+  expect passes_samples(curve, run, times, 1.0) and stays_on_path(curve, run, times, 1.0, :winding)
 }

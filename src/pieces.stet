@@ -1,8 +1,8 @@
 // Splits a run of samples until each part has a curve that fits it.
 
-import ./geometry { Cubic, Point, distance }
+import ./geometry { Cubic, Point, distance, may_be_straight }
 import ./knots { Knot }
-import ./one_curve
+import ./one_curve { Course }
 import ./promises { are_finite, is_faithful, is_unbroken, spans, stands_for, starts_at, ends_at }
 
 // A curve, and the samples that it stands for. Those run from `first` to `last`, inclusive.
@@ -28,15 +28,26 @@ pub fn knot_after(piece: Piece) -> Knot {
 // quadratic time. So after this many splits within splits, runs are cut in half instead.
 const max_uneven_depth = 24
 
-// Returns the pieces from one knot to another, which turn smoothly into each other.
-pub fn between(samples: [Point], start: Knot, end: Knot, tolerance: F64) -> List<Piece> {
+// Returns the pieces from one knot to another, which turn smoothly into each other. Samples
+// after `horizon` have no say in whether the course is straight, since a corner may yet cut them
+// off.
+pub fn between(
+  samples: [Point],
+  start: Knot,
+  end: Knot,
+  tolerance: F64,
+  horizon: Size,
+) -> List<Piece> {
   require start.sample < end.sample < samples.size
   proved require are_finite(samples)
   proved require stands_for(start, samples, tolerance) and stands_for(end, samples, tolerance)
 
   claim spans(result, samples, start, end, tolerance)
 
-  merged(samples, split(samples, start, end, tolerance, max_uneven_depth), start, end, tolerance)
+  known = samples[start.sample..=horizon.clamp(start.sample, end.sample)]
+  course: Course = if may_be_straight(known, tolerance) { :straight } else { :winding }
+  parts = split(samples, start, end, tolerance, course, max_uneven_depth)
+  merged(samples, parts, start, end, tolerance, course)
 }
 
 // Joins neighbors that one curve can replace. An early split often turns out not to be needed once
@@ -47,6 +58,7 @@ fn merged(
   start: Knot,
   end: Knot,
   tolerance: F64,
+  course: Course,
 ) -> List<Piece> {
   proved require spans(pieces, samples, start, end, tolerance)
 
@@ -63,7 +75,8 @@ fn merged(
     }
 
     to = if i == pieces.size - 1 { end } else { knot_after(pieces[i]) }
-    if one_curve.attempt(samples[from.sample..=to.sample], from, to, tolerance) is :fits(curve) {
+    if one_curve.attempt(samples[from.sample..=to.sample], from, to, tolerance, course)
+        is :fits(curve) {
       current = Piece { ..pieces[i], curve, first: from.sample }
     } else {
       done.push(current)
@@ -79,6 +92,7 @@ fn split(
   start: Knot,
   end: Knot,
   tolerance: F64,
+  course: Course,
   uneven_left: Size,
 ) -> List<Piece> {
   require start.sample < end.sample < samples.size
@@ -98,11 +112,12 @@ fn split(
   earliest = first + 1 + (inner.find_where(point => point != samples[first]) else inner.size)
   latest = first + 1 + (inner.find_last_where(point => point != samples[last]) else -1)
   if earliest > latest {
-    curve = one_curve.bridge(start, end, distance(samples[first], samples[last]), tolerance)
+    gap = distance(samples[first], samples[last])
+    curve = one_curve.bridge(start, end, gap, tolerance, course)
     return [Piece { curve, first, last, ends_at_corner: end.is_corner }]
   }
 
-  match one_curve.attempt(samples[first..=last], start, end, tolerance) {
+  match one_curve.attempt(samples[first..=last], start, end, tolerance, course) {
     :fits(curve) => [Piece { curve, first, last, ends_at_corner: end.is_corner }]
     :misses(worst) => {
       wanted = first + if uneven_left > 0 { worst } else { (last - first) / 2 }
@@ -111,7 +126,8 @@ fn split(
       left = max(uneven_left - 1, 0)
 
       // allow(deep-input): Past max_uneven_depth each level halves the run, so there are under 80.
-      split(samples, start, join, tolerance, left) + split(samples, join, end, tolerance, left)
+      split(samples, start, join, tolerance, course, left)
+        + split(samples, join, end, tolerance, course, left)
     }
   }
 }
