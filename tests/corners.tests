@@ -1,7 +1,8 @@
 // A clearly sharp turn gets its corner, however shaky the stroke is.
 
-import ./rules { corners_of }
-import ./strokes { at_cells }
+import strokefit { Options, Point, fit }
+import ./rules { corners_of, gap, missed_corners }
+import ./strokes { Gestures, Jitter, at_cells, in_whole_pixels, jittered, scribble, vee }
 import ./width_rules { fit_both_ways }
 
 test "a V in whole pixels has a corner" {
@@ -17,4 +18,42 @@ test "so does a V with a blunt tip" {
   back = [(19, 19), (16, 20), (14, 22), (11, 24), (9, 25)]
   [corner] = corners_of(fit_both_ways(at_cells(out[..] + back))) else panic("expected one")
   expect 6 <= corner <= 8
+}
+
+// README.md gives this, in degrees.
+const margin = 8.0
+
+test "any shaky V that's sharp enough has a corner" (seed: u16) {
+  // A miss is rare, so each run tries many.
+  for nth in 0..16 {
+    shaky = jittered(vee(16 * Int(seed) + nth), 0.3 * F64(nth % 4), seed)
+    samples = if nth < 12 { in_whole_pixels(shaky) } else { shaky }
+    pieces = fit(samples, 1.0)
+    rules.expect_sharp_corners(samples, pieces, 1.0)
+    expect missed_corners(samples, pieces, 60.0 + margin, 4.0).is_empty()
+  }
+}
+
+// Says whether the pen travels three reaches from a sample before it gets one away.
+fn dithers(samples: [Point], from: Size, reach: F64) -> Bool {
+  var traveled = 0.0
+  for i in from + 1..samples.size {
+    if gap(samples[i], samples[from]) >= reach { break }
+    traveled += gap(samples[i - 1], samples[i])
+  }
+
+  traveled >= 3.0 * reach
+}
+
+test "so does any sharp turn in a scribble, unless the pen dithers on it" (
+  gestures: Gestures,
+  jitter: Jitter,
+  seed: u8,
+) {
+  drawn = scribble(gestures, jitter, seed)
+  samples = if seed % 2 == 0 { in_whole_pixels(drawn) } else { drawn }
+  (angle, reach) = each((60.0, 4.0), (30.0, 8.0), (100.0, 1.5))
+  pieces = fit(samples, 1.0, Options { corner_angle: angle, corner_reach: reach })
+  missed = missed_corners(samples, pieces, angle + margin, reach)
+  expect missed.all(sample => dithers(samples, sample, reach))
 }

@@ -210,6 +210,23 @@ pub fn expect_sharp_corners(samples: [Point], pieces: [Piece], tolerance: F64) {
   }
 }
 
+// Returns each sample that turns by `angle` or more, measured `reach` to each side, and yet has no
+// corner within reach of it, between the ends of its arms.
+pub fn missed_corners(samples: [Point], pieces: [Piece], angle: F64, reach: F64) -> List<Size> {
+  corners = corners_of(pieces)
+  var missed = List<Size>()
+  for i, sample in samples {
+    back = samples[..i].find_last_where(point => gap(point, sample) >= reach) else continue
+    ahead = i + (samples[i..].find_where(point => gap(point, sample) >= reach) else continue)
+    if turn(samples[back], sample, samples[ahead]) >= angle
+        and not corners.any(at => back <= at <= ahead and gap(samples[at], sample) <= reach) {
+      missed.push(i)
+    }
+  }
+
+  missed
+}
+
 pub fn corners_of(pieces: [Piece]) -> List<Size> {
   pieces.filter(piece => piece.ends_at_corner).map(piece => piece.last)
 }

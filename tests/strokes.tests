@@ -47,6 +47,21 @@ pub fn jittered(samples: [Point], radius: F64, seed: Int) -> List<Point> {
   moved
 }
 
+pub fn in_whole_pixels(samples: [Point]) -> List<Point> {
+  samples.map(sample => point(sample.x.round(), sample.y.round()))
+}
+
+// Two legs that are 12 long or so, and turn by 60 to 180 degrees. The pen may rest on the vertex.
+pub fn vee(seed: Int) -> List<Point> {
+  var rng = random.new(seed)
+  (first, turn) = (rng.float() * tau, (60.0 + 120.0 * rng.float().powi(3)).to_radians())
+  (vertex, steps) = (point(rng.float(), rng.float()), 4 + rng.below(16))
+  start = vertex - point(first.cos(), first.sin()) * (10.0 + 4.0 * rng.float())
+  end = vertex + point((first + turn).cos(), (first + turn).sin()) * (10.0 + 4.0 * rng.float())
+  rest = List.filled([0, 0, 3, 40][rng.below(4)], vertex)
+  polyline([start, vertex], steps) + rest + polyline([vertex, end], steps)[1..]
+}
+
 // A quick stroke, whose samples are up to 60 apart, and turn by up to 35 degrees either way.
 pub fn flourish(seed: Int) -> List<Point> {
   var rng = random.new(seed), at = point(0.0, 0.0), heading = 0.0, samples: List<Point> = [at]
