@@ -7,26 +7,13 @@
 // time that the samples since the last one have spread over `reach`, and look for one corner from
 // each mark up to the next. That stretch is too small to hold two, which have to be `reach` apart.
 
-import ./geometry { Point, distance }
+import ./geometry { Bounds, Point, distance, turn }
 
 // `angle` is in radians. With none, nothing is a corner.
 pub data Rule { reach: F64, angle: F64? }
 
 // The indexes of the last five marks, oldest first.
 type Marks = [Size; 5]
-
-// An upright rectangle. No two points in it are further apart than `low` and `high` are.
-data Bounds { low: Point, high: Point }
-
-fn Bounds.around(point: Point) -> Bounds { Bounds { low: point, high: point } }
-
-fn Bounds.including(self, point: Point) -> Bounds {
-  Bounds { low: @low.min(point), high: @high.max(point) }
-}
-
-fn Bounds.bits(self) -> [u64; 4] {
-  [@low.x.bits(), @low.y.bits(), @high.x.bits(), @high.y.bits()]
-}
 
 pub type Finder {
   pub readonly rule: Rule,
@@ -231,10 +218,4 @@ fn tip(samples: [Point], from: Size, to: Size) -> Size? {
     sample => distance(samples[from], sample) + distance(sample, samples[to])
   )
   from + 1 + try detour_at
-}
-
-// Returns the change of heading at `b`, from 0 for straight on to pi for straight back.
-fn turn(a: Point, b: Point, c: Point) -> F64 {
-  (before, after) = (b - a, c - b)
-  before.cross(after).abs().atan2(before.dot(after))
 }

@@ -32,6 +32,25 @@ pub fn may_be_straight(points: [Point], tolerance: F64) -> Bool {
   points.all(point => (b - a).cross(point - a).abs() <= height * max(base, distance(b, point)))
 }
 
+// Returns the change of heading at `b`, from 0 for straight on to pi for straight back.
+pub fn turn(a: Point, b: Point, c: Point) -> F64 {
+  (before, after) = (b - a, c - b)
+  before.cross(after).abs().atan2(before.dot(after))
+}
+
+// An upright rectangle. No two points in it are further apart than `low` and `high` are.
+pub data Bounds { low: Point, high: Point }
+
+pub fn Bounds.around(point: Point) -> Bounds { Bounds { low: point, high: point } }
+
+pub fn Bounds.including(self, point: Point) -> Bounds {
+  Bounds { low: @low.min(point), high: @high.max(point) }
+}
+
+pub fn Bounds.bits(self) -> [u64; 4] {
+  [@low.x.bits(), @low.y.bits(), @high.x.bits(), @high.y.bits()]
+}
+
 // A cubic Bézier curve. Its points are in the order that SVG and canvases take them.
 pub data Cubic { start: Point, control1: Point, control2: Point, end: Point }
 
