@@ -6,7 +6,7 @@
 ## Rules that must always hold
 1. Every sample lies within the tolerance of the curve that replaces it.
 2. The sample ranges cover my stroke in order, and share only their endpoints.
-3. A corner that was detected is never smoothed over: one curve ends exactly on it, and the next begins there.
+3. A clearly sharp turn gets its corner. A corner that was detected is never smoothed over: one curve ends exactly on it, and the next begins there.
 4. A settled piece never changes, in shape or in width, whether I add samples or take them back.
 5. The line has no gaps, and no kinks except at corners. At the limits of F64 a join may kink too: where the tolerance is under about 1e-12 of the coordinates, or distances are above about 1e150 or below about 1e-150.
 6. A curve doesn't swing out to where my pen never went, and has no spike or loop where my pen turned gently. A stroke that I drew straight stays straight, and doesn't run on past where my pen turned back. README.md gives the limits.
@@ -26,7 +26,7 @@ Curves may change from one version to the next wherever they break one of these.
 **A known fault, against rule 6, which has no exception.** A few in 65,536 quick strokes that pause with jitter turn by 90 to 100 degrees at the pause, with widths or without. One is `jittered(with_pauses(flourish(52617), 52617), 0.5, 52617)` from tests/strokes.tests, at a tolerance of 1.
 
 ## Other rules
-- A corner is a turn of 60 degrees or more, measured four tolerances to each side. The caller can change both numbers.
+- A corner is a turn of 60 degrees or more, measured four tolerances to each side. The caller can change both numbers. A turn that only just qualifies may be missed, by the margin in README.md.
 - Everything up to a corner settles once the corner is found, and a piece of a smooth run settles once later pieces follow it.
 - Where the pen retraced its own line, the curve goes back too (rule 8), though that takes more curves than drawing the line once.
 - An empty stroke has no pieces. A single sample is one piece, a dot whose range is 0 to 0. Every other piece spans at least two samples.
@@ -34,8 +34,8 @@ Curves may change from one version to the next wherever they break one of these.
 - A step back along the line may be smoothed away as jitter, but only if one point of the curve is within the tolerance of both its ends.
 - At a smooth join, the curves may meet up to 0.8 tolerances off their shared sample, to shed its noise.
 - A stroke that returns to its start isn't treated as closed, so its ends are neither a corner nor a smooth join.
-- A round bend whose radius is less than about the corner reach counts as a corner. A turn that's within the reach of either end of the stroke, or of the previous corner, doesn't.
-- A corner that has only shown in the tail isn't yet detected (rule 3), so on a shaky stroke, later points can now and then move it to a nearby sample. It settles once the pen has gone about three reaches past it, or three samples if those are further.
+- A round bend whose radius is less than about the corner reach counts as a corner. A turn that's within the reach of either end of the stroke, or of the previous corner, doesn't. Nor does a sample on the way into such a turn at an end, though its own arms may turn.
+- A corner that has only shown in the tail isn't yet detected (rule 3), so on a shaky stroke, later points can now and then move it to a nearby sample. It settles once the pen has gone three to six reaches past it, or three samples if those are further. On a shaky stroke, it may take a third as long again.
 - A smooth run keeps at least its last two pieces provisional, so a straight line or a resting pen settles nothing until it's followed by more, and each `tail()` takes longer as it grows. After a long unsettled run, settling can lag by a quarter of that run's samples.
 - A smooth run stays provisional within about four reaches of the pen, even with corners off. So a scribble that stays in a spot smaller than the reach settles nothing.
 - Where the pen dithers on a corner by more than the tolerance, the corner may be missed.
@@ -44,7 +44,7 @@ Curves may change from one version to the next wherever they break one of these.
 - If the tolerance is under about 1e-12 of the coordinates, rounding a control point can leave a kink at a join: half a degree at 1e-13, and some ten degrees at 4e-15.
 - If the tolerance is lost in the coordinates' rounding (under about 4e-15 of them), each step from one point to another gets its own curve.
 - A straight run may stray by more than two tolerances there too, or along a step of over 1e8 tolerances. Keeping it closer would leave a kink (rule 5).
-- Distances above about 1e150 or below about 1e-150 can't be squared. Rules 1 to 4 and 7 to 16 still hold there, but corners may be missed, joins may kink, and there may be a curve for each sample.
+- Distances above about 1e150 or below about 1e-150 can't be squared. Rules 1 to 4 and 7 to 16 still hold there, except that corners may be missed, joins may kink, and there may be a curve for each sample.
 
 ### Widths
 - A stroke has a width on every sample or on none.

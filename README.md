@@ -41,7 +41,7 @@ A `Piece` has a `curve`, the indexes of its `first` and `last` samples (inclusiv
 
 **Between samples,** the line has to guess where the pen went. If the samples from one end or corner to the next all lie within the tolerance of some straight line, it stays within two tolerances of the straight steps that join them. Elsewhere it may leave a step by the tolerance plus a quarter of the step's length, so that quick round strokes stay round.
 
-**A corner** is a turn of at least 60 degrees, measured 4 tolerances to each side. To change that, pass `Fitter.new` or `fit` a last argument such as `strokefit.Options { corner_angle: 40.0, corner_reach: 6.0 }`. With `corner_angle: none`, the whole stroke is smooth.
+**A corner** is a turn of at least 60 degrees, measured 4 tolerances to each side, which is its reach. Wherever the stroke turns by 8 degrees more than that angle, there's a corner within a reach. A turn that's inside this margin may be missed, and so may one that the pen dithers on by more than the tolerance. To change the angle or the reach, pass `Fitter.new` or `fit` a last argument such as `strokefit.Options { corner_angle: 40.0, corner_reach: 6.0 }`. With `corner_angle: none`, the whole stroke is smooth.
 
 **Speed.** A typical stroke takes about 3 µs a sample, so a million samples take about 3 seconds. `tail()` refits all the unsettled samples, which took 0.3 ms for 200 or so. A straight line or a resting pen doesn't settle, so there each call takes longer than the last.
 
@@ -143,7 +143,7 @@ They all hold for a `WidthFitter` and `fit_with_widths` too, and so do these.
 **Rounding.** The proofs measure distances and widths in F64, by the formulas in src/promises.stet, which call none of the fitting code. The fitter leaves a little room for rounding, so that the exact curve and width keep to their tolerances too. That this room is enough is only tested. The formulas are proved to agree with the textbook ones, to 1e-13 of the curve's largest coordinate or of the tolerance, where those two are each between 1e-12 and 1e12. Outside that range, their accuracy is only tested.
 
 ## What's only tested
-- Sharp turns are found, even just over a reach apart, and jitter and wide bends aren't mistaken for them. The stroke turns by at least the corner angle at each marked corner. On a shaky or whole-pixel stroke, a sharp turn is now and then missed (REVIEWS.md).
+- Sharp turns are found, even on a shaky stroke or just over a reach apart, and jitter and wide bends aren't mistaken for them. The stroke turns by at least the corner angle at each marked corner.
 - A few curves are enough, and they settle while the stroke goes on.
 - Curves meet without a kink, except at corners, and within 0.8 tolerances of their shared sample.
 - Between two samples, a curve strays from the straight line that joins them by no more than the tolerance plus a quarter of their distance. A straight run stays within two tolerances of its steps, so it neither swings out nor runs on past where the pen turned back.

@@ -3,11 +3,14 @@
 // A sample's arms run to the nearest samples before and after it that are `reach` away. The tip of
 // a bend is a corner if its arms turn by enough.
 //
-// Trying every sample's arms would take quadratic time where the pen rests. So we set a mark each
-// time that the samples since the last one have spread over `reach`, and look for one corner from
-// each mark up to the next. That stretch is too small to hold two, which have to be `reach` apart.
+// We set a mark each time that the samples since the last one have spread over `reach`, and look
+// for one corner from each mark up to the next. That stretch is too small to hold two, which have
+// to be `reach` apart. On a shaky stroke, the tip that we try may turn less than its neighbors do.
+// So a mark later we measure every sample of the stretch, and give any sharp turn that's left a
+// corner.
 
 import ./geometry { Bounds, Point, distance, turn }
+import ./turns { Turn }
 
 // `angle` is in radians. With none, nothing is a corner.
 pub data Rule { reach: F64, angle: F64? }
@@ -52,7 +55,7 @@ pub fn Finder.advance(edit self, samples: [Point]) -> Size? {
   @spread = spread
   if distance(spread.low, spread.high) < @rule.reach { return none }
 
-  corner = corner_near(samples, @marks, newest, @found.last() else 0, @rule)
+  corner = next_corner(samples, @marks, @found.last() else 0, @rule, has_ended: false)
   @marks = pushed(@marks, newest)
   @spread = Bounds.around(point)
   if corner is some(sample) { @found.push(sample) }
@@ -104,14 +107,16 @@ pub fn Finder.at_end(self, samples: [Point]) -> List<Size> {
   claim if @rule.angle is none { result.is_empty() }
 
   newest = samples.size - 1
-  var marks = @marks, previous = @decided(), corners = List<Size>()
+  var marks = @marks, previous = @found.last() else 0, corners = List<Size>()
 
-  // The last two stretches haven't been searched yet. The end stands in for the marks after them.
-  for _ in 0..2 {
-    invariant previous >= @decided() and marks[3] <= marks[4] < samples.size
+  // The last three stretches aren't finished with. The end stands in for the marks after them.
+  for _ in 0..3 {
+    invariant max(marks[0], previous) >= @decided()
+      and marks.is_sorted()
+      and marks[4] < samples.size
     invariant every corner in corners { @decided() < corner <= previous and corner < newest }
 
-    if corner_near(samples, marks, newest, previous, @rule) is some(corner) {
+    if next_corner(samples, marks, previous, @rule, has_ended: true) is some(corner) {
       corners.push(corner)
       previous = corner
     }
@@ -123,6 +128,77 @@ pub fn Finder.at_end(self, samples: [Point]) -> List<Size> {
 }
 
 fn pushed(marks: Marks, mark: Size) -> Marks { [marks[1], marks[2], marks[3], marks[4], mark] }
+
+// A turn that's this much sharper than the rule's angle always gets a corner. With no margin, one
+// stray sample would often make a corner of a small round letter.
+const margin = 8.0.to_radians()
+
+// Returns the corner at the tip of a bend from marks[2] up to marks[3], unless that would leave a
+// sharp turn in the stretch before with no corner in reach. That turn's corner then comes first.
+fn next_corner(
+  samples: [Point],
+  marks: Marks,
+  previous: Size,
+  rule: Rule,
+  has_ended: Bool,
+) -> Size? {
+  require marks[2] <= marks[3] < samples.size
+
+  claim if result is some(corner) { max(marks[0], previous) < corner < samples.size - 1 }
+  claim if rule.angle is none { result is none }
+
+  (angle, reach) = (try rule.angle, rule.reach)
+  (earliest, newest) = (max(marks[0], previous), samples.size - 1)
+  found = corner_near(samples, marks, newest, previous, rule)
+  (from, to) = (max(marks[1], earliest + 1), marks[2])
+  if from >= to { return found }
+
+  var sharp = turns.between(samples, from, to, previous, newest, reach)
+  sharp.retain(measured => measured.angle >= angle + margin)
+  while sharp.find_max_by(measured => measured.angle) is some(sharpest) {
+    decreases sharp.size
+
+    if found is some(corner) and serves(samples, corner, sharp, to, reach) { break }
+
+    sample = from + (samples[from..to].find(sharp[sharpest].point) else panic("it's a sample"))
+    side = bend_at(samples, sample, previous, newest, reach) else panic("a turn has arms")
+    top = tip(samples, side.back, side.ahead) else panic("a sample is between its arms")
+
+    // A turn doesn't count if it's within reach of either end of the stroke, and nor do its sides.
+    is_by_an_end = (previous == 0 and arm_before(samples, top, 0, reach) is none)
+      or (has_ended and arm_after(samples, top, newest, reach) is none)
+    if is_by_an_end and turn_short_of(samples, side, top) < angle / 2.0 {
+      _ = sharp.swap_remove(sharpest)
+      sharp.retain(measured => distance(measured.point, samples[top]) >= reach)
+      continue
+    }
+
+    // The tip makes a better corner than the side, if it will do.
+    is_sharp = bend_at(samples, top, previous, newest, reach) is some(bend) and bend.turn >= angle
+    is_better = is_sharp and top > earliest and serves(samples, top, sharp, to, reach)
+    return if is_better { top } else { sample }
+  }
+
+  found
+}
+
+// Returns how far a bend turns if one arm stops at `top`. That's little, if it's only on top's
+// side.
+fn turn_short_of(samples: [Point], bend: Bend, top: Size) -> F64 {
+  require bend.back < top < bend.ahead < samples.size, bend.sample < samples.size
+
+  (back, ahead) = if top < bend.sample { (top, bend.ahead) } else { (bend.back, top) }
+  turn(samples[back], samples[bend.sample], samples[ahead])
+}
+
+// Says whether a corner is within reach of these turns. Nothing before a corner is looked at again,
+// so it has to be within reach of the samples from `unmeasured` up to it too.
+fn serves(samples: [Point], corner: Size, sharp: [Turn], unmeasured: Size, reach: F64) -> Bool {
+  require corner < samples.size
+
+  points = sharp.map(measured => measured.point) + samples[min(unmeasured, corner)..corner]
+  points.all(point => distance(point, samples[corner]) < reach)
+}
 
 // Looks for a corner from marks[2] up to marks[3]. Nothing before the previous corner is looked at,
 // so that it isn't found twice, and doesn't hide a gentler corner just after it.

@@ -54,6 +54,11 @@ test "a hook that's shorter than the reach isn't a corner" {
   expect corners_of(hooked).is_empty()
 }
 
+test "nor is a sample beside a sharp hook, though its own arms turn" {
+  hooked = polyline([vec2(2.0, 3.3), vec2(0.0, 0.0), vec2(50.0, 0.0), vec2(48.0, 3.3)], 200)
+  expect corners_of(hooked).is_empty()
+}
+
 type SharpTurn = Int where 61 <= it <= 180
 type LegLength = Int where 9 <= it <= 60
 type LegSteps = Int where 1 <= it <= 40

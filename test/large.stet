@@ -50,6 +50,14 @@ fn main() {
     y: 0.0,
   })
 
+  check(
+    "a shaky crawl round a corner",
+    2,
+    i => rest(i) + Point { x: min(i / 5000.0, 20.0), y: max(i / 5000.0 - 20.0, 0.0) },
+  )
+
+  check("rests that are nearly a reach apart", 1, i => rest(i) + line(3.3 * (i / 40_000.0).floor()))
+
   check_widths("waves that swell", count / 30, wave, swell)
   check_widths("a steady line", 1, line, _ => 5.0)
   check_widths("a line that swells", count / 40, line, swell)

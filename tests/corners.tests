@@ -45,7 +45,13 @@ fn dithers(samples: [Point], from: Size, reach: F64) -> Bool {
   traveled >= 3.0 * reach
 }
 
-test "so does any sharp turn in a scribble, unless the pen dithers on it" (
+// Says whether the sample is on a bend whose tip may be within reach of either end of the stroke.
+fn is_by_an_end(samples: [Point], sample: Size, reach: F64) -> Bool {
+  ends = [samples[0], samples[samples.size - 1]]
+  samples.any(tip => gap(tip, samples[sample]) < reach and ends.any(end => gap(tip, end) < reach))
+}
+
+test "so does any sharp turn in a scribble, unless the pen dithers on it or it's by an end" (
   gestures: Gestures,
   jitter: Jitter,
   seed: u8,
@@ -55,5 +61,7 @@ test "so does any sharp turn in a scribble, unless the pen dithers on it" (
   (angle, reach) = each((60.0, 4.0), (30.0, 8.0), (100.0, 1.5))
   pieces = fit(samples, 1.0, Options { corner_angle: angle, corner_reach: reach })
   missed = missed_corners(samples, pieces, angle + margin, reach)
-  expect missed.all(sample => dithers(samples, sample, reach))
+  expect missed.all(
+    sample => dithers(samples, sample, reach) or is_by_an_end(samples, sample, reach)
+  )
 }

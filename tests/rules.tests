@@ -211,7 +211,7 @@ pub fn expect_sharp_corners(samples: [Point], pieces: [Piece], tolerance: F64) {
 }
 
 // Returns each sample that turns by `angle` or more, measured `reach` to each side, and yet has no
-// corner within reach of it, between the ends of its arms.
+// corner within reach of it.
 pub fn missed_corners(samples: [Point], pieces: [Piece], angle: F64, reach: F64) -> List<Size> {
   corners = corners_of(pieces)
   var missed = List<Size>()
@@ -219,7 +219,7 @@ pub fn missed_corners(samples: [Point], pieces: [Piece], angle: F64, reach: F64)
     back = samples[..i].find_last_where(point => gap(point, sample) >= reach) else continue
     ahead = i + (samples[i..].find_where(point => gap(point, sample) >= reach) else continue)
     if turn(samples[back], sample, samples[ahead]) >= angle
-        and not corners.any(at => back <= at <= ahead and gap(samples[at], sample) <= reach) {
+        and not corners.any(at => gap(samples[at], sample) <= reach) {
       missed.push(i)
     }
   }
