@@ -1,0 +1,27 @@
+// With widths, the line only changes direction at a corner, however the pen presses.
+
+import strokefit { Options, WidthPiece, fit, fit_with_widths }
+import ./rules { corners_of }
+import ./strokes { at_cells }
+import ./width_rules { paired, plain }
+
+// Each sample is an x, a y and a width. The tolerance is 2.
+fn checked(samples: [(Int, Int, Int)], width_tolerance: F64, options: Options) -> List<WidthPiece> {
+  points = at_cells(samples.map(((x, y, _)) => (x, y)))
+  widths = samples.map(((_, _, width)) => F64(width))
+  pieces = fit_with_widths(paired(points, widths), 2.0, width_tolerance, options)
+  width_rules.expect_all(points, widths, pieces, 2.0, width_tolerance)
+  expect corners_of(plain(pieces)) == corners_of(fit(points, 2.0, options))
+  pieces
+}
+
+test "a press on a corner leaves no kink before it" {
+  samples = [(-25, 0, 2), (-20, 0, 2), (-10, -1, 2), (0, 0, 6), (0, 1, 7), (0, -1, 6), (0, 24, 2)]
+  expect corners_of(plain(checked(samples, 0.25, Options {}))) == [5]
+}
+
+test "nor does a press that settles pieces while the pen only jitters" {
+  rising = [(-9, 7, 3), (-8, 9, 6), (-8, 9, 6), (-8, 9, 7), (-8, 9, 7), (-7, 10, 7), (-8, 10, 7)]
+  falling = [(-7, 9, 8), (-8, 9, 5), (-8, 9, 6), (-8, 10, 5), (-7, 9, 4), (-8, 9, 2), (-2, 11, 0)]
+  _ = checked(rising[..] + falling, 0.5, Options { corner_angle: none, corner_reach: 0.5 })
+}
