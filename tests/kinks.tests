@@ -25,3 +25,21 @@ test "nor does a press that settles pieces while the pen only jitters" {
   falling = [(-7, 9, 8), (-8, 9, 5), (-8, 9, 6), (-8, 10, 5), (-7, 9, 4), (-8, 9, 2), (-2, 11, 0)]
   _ = checked(rising[..] + falling, 0.5, Options { corner_angle: none, corner_reach: 0.5 })
 }
+
+// The pen presses a few times around one place, which may be a corner or an end of the stroke.
+type Nudge = Int where -1 <= it <= 1
+type Press = Int where 0 <= it <= 9
+type Presses = List<(Nudge, Nudge, Press)> where it.size <= 12
+type Reach = Int where -25 <= it <= 25
+
+test "no pressing leaves a kink, wherever the pen comes from and goes to" (
+  presses: Presses,
+  x: Reach,
+  y: Reach,
+) {
+  approach: List<(Int, Int, Int)> = [(-25, 0, 2), (-20, 0, 2), (-10, -1, 2)]
+  dwell = presses.map(((across, down, width)) => (Int(across), Int(down), Int(width)))
+  samples = each(approach + dwell + [(x, y, 2)], approach + dwell, dwell + [(x, y, 2)])
+  hasty = Options { corner_angle: none, corner_reach: 0.5 }
+  _ = checked(samples, 0.25, each(Options {}, hasty))
+}

@@ -93,6 +93,15 @@ pub fn expect_clean_joins(points: [Point], pieces: [WidthPiece], tolerance: F64)
     }
   }
 
+  // One that isn't a spot has a direction at each smooth join, even if only spots lie beyond it.
+  for i in 1..pieces.size {
+    (before, after) = (pieces[i - 1], pieces[i])
+    if not before.ends_at_corner {
+      expect is_spot(before) or before.curve.control2 != before.curve.end
+      expect is_spot(after) or after.curve.control1 != after.curve.start
+    }
+  }
+
   for i in 1..moving.size {
     if not moving[i - 1].ends_at_corner {
       rules.expect_smooth(moving[i - 1].curve, moving[i].curve)
