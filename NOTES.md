@@ -8,7 +8,7 @@
 2. The sample ranges cover my stroke in order, and share only their endpoints.
 3. A clearly sharp turn gets its corner. A corner that was detected is never smoothed over: one curve ends exactly on it, and the next begins there.
 4. A settled piece never changes, in shape or in width, whether I add samples or take them back.
-5. The line has no gaps, and no kinks except at corners. At the limits of F64 a join may kink too: where the tolerance is under about 1e-12 of the coordinates, or distances are above about 1e150 or below about 1e-150.
+5. The line has no gaps, and no kinks except at corners. A piece that isn't a spot has a direction at each smooth join. At the limits of F64 a join may kink too: where the tolerance is under about 1e-12 of the coordinates, or distances are above about 1e150 or below about 1e-150.
 6. A curve doesn't swing out to where my pen never went, and has no spike or loop where my pen turned gently. A stroke that I drew straight stays straight, and doesn't run on past where my pen turned back. README.md gives the limits.
 7. A sample that's refused leaves my stroke as it was.
 8. The line starts and ends exactly where my stroke does, and meets my samples in the order that I drew them.

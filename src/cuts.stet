@@ -268,16 +268,18 @@ fn stop_at(stroke: Stroke, guide: Guide, from: Stop, sample: Size) -> Stop {
 
     if spot == other.knot.point
         and one_curve.is_speck(guide.curve.section(time, other.time), stroke.tolerance) {
-      return Stop {
-        knot: Knot { sample, point: spot, direction: other.knot.direction },
-        time: other.time,
-      }
+      // A corner has no direction to share, and this join needs one.
+      direction = other.knot.direction else heading_at(guide.curve, other.time)
+      return Stop { knot: Knot { sample, point: spot, direction }, time: other.time }
     }
   }
 
-  // Where the guide turns straight back, any direction is as good as another.
-  direction = guide.curve.velocity(time).normalize() else vec2(1.0, 0.0)
-  Stop { knot: Knot { sample, point, direction }, time }
+  Stop { knot: Knot { sample, point, direction: heading_at(guide.curve, time) }, time }
+}
+
+// Where the curve turns straight back, any direction is as good as another.
+fn heading_at(curve: Cubic, time: F64) -> Point {
+  curve.velocity(time).normalize() else vec2(1.0, 0.0)
 }
 
 // Returns the guide between two stops. If they're at one spot, all four of its points are there.
