@@ -2,8 +2,8 @@
 
 import strokefit { Point, fit, fit_with_widths }
 import ./rules
-import ./strokes { Pressure, flourish, jittered, point, pressed, with_pauses }
-import ./width_rules { paired, plain }
+import ./strokes { Pressure, at_cells, flourish, jittered, point, pressed, with_pauses }
+import ./width_rules { fit_both_ways, paired, plain }
 
 fn expect_no_spikes(samples: [Point]) {
   pieces = fit(samples, 1.0)
@@ -34,6 +34,16 @@ test "no quick, gentle stroke has a hook where the pen paused" (seed: u16) {
   expect_no_spikes(jittered(with_pauses(flourish(seed), seed), each(0.0, 0.1, 0.5), seed))
 }
 
+test "a pause in a stroke that's straight to half a pixel doesn't leave a hook" {
+  cells: List<(Int, Int)> = each(
+    [(1, 0), (1, 0), (1, 3), (2, 3), (2, 3), (3, 6), (3, 6)],
+    [(0, 0), (17, -7), (17, -7), (16, -7), (16, -7), (17, -8), (16, -7), (17, -7), (16, -7)],
+  )
+
+  pieces = fit_both_ways(at_cells(cells))
+  expect rules.corners_of(pieces).is_empty() and rules.sharpest_turn(pieces, 2.0) < 90.0
+}
+
 fn expect_no_spikes_with_widths(seed: Int, jitter: F64, pressure: Pressure) {
   points = jittered(with_pauses(flourish(seed), seed), jitter, seed)
   widths = pressed(points.size, pressure, seed)
@@ -44,6 +54,11 @@ fn expect_no_spikes_with_widths(seed: Int, jitter: F64, pressure: Pressure) {
 
 test "a cut in a pause's jitter doesn't leave a hook" {
   expect_no_spikes_with_widths(each(111, 1853, 1890, 2171, 2416, 3198), 0.5, each(Pressure.all))
+}
+
+test "a shaky pause in a quick stroke doesn't leave a hook, with widths or without" {
+  expect_no_spikes(jittered(with_pauses(flourish(52617), 52617), 0.5, 52617))
+  expect_no_spikes_with_widths(52617, 0.5, each(Pressure.all))
 }
 
 test "no quick, gentle stroke has a hook, whatever its widths" (seed: u16, pressure: Pressure) {
