@@ -231,6 +231,19 @@ pub fn corners_of(pieces: [Piece]) -> List<Size> {
   pieces.filter(piece => piece.ends_at_corner).map(piece => piece.last)
 }
 
+// Returns the pieces from each end or corner to the next.
+pub fn runs(pieces: [Piece]) -> List<List<Piece>> {
+  var found = List<List<Piece>>(), from = 0
+  for i, piece in pieces {
+    if piece.ends_at_corner or i == pieces.size - 1 {
+      found.push(copy pieces[from..=i])
+      from = i + 1
+    }
+  }
+
+  found
+}
+
 // Returns points all along the pieces.
 pub fn drawn_line(pieces: [Piece]) -> List<Point> {
   pieces.flat_map(piece => List.filled_by(65, i => point_on(piece.curve, F64(i) / 64.0)))
@@ -263,13 +276,9 @@ pub fn is_straight(samples: [Point], tolerance: F64) -> Bool {
 // Where the samples from one end or corner to the next are straight, the line stays within two
 // tolerances of their steps.
 pub fn expect_straight_runs_kept(samples: [Point], pieces: [Piece], tolerance: F64) {
-  var from = 0
-  for i, piece in pieces {
-    if not piece.ends_at_corner and i < pieces.size - 1 { continue }
-
-    run = samples[pieces[from].first..=piece.last]
-    if is_straight(run, tolerance) { expect strays(run, pieces[from..=i]) <= 2.0 * tolerance }
-    from = i + 1
+  for run in runs(pieces) {
+    own = samples[run[0].first..=run[run.size - 1].last]
+    if is_straight(own, tolerance) { expect strays(own, run) <= 2.0 * tolerance }
   }
 }
 

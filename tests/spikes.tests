@@ -1,8 +1,10 @@
 // Where the pen only turned gently, the line has no spike, hook or loop.
 
-import strokefit { Point, fit, fit_with_widths }
+import strokefit { Piece, Point, fit, fit_with_widths }
 import ./rules
-import ./strokes { Pressure, at_cells, flourish, jittered, point, pressed, with_pauses }
+import ./strokes {
+  Pressure, at_cells, flourish, in_whole_pixels, jittered, point, pressed, stroll, with_pauses,
+}
 import ./width_rules { fit_both_ways, paired, plain }
 
 fn expect_no_spikes(samples: [Point]) {
@@ -63,4 +65,24 @@ test "a shaky pause in a quick stroke doesn't leave a hook, with widths or witho
 
 test "no quick, gentle stroke has a hook, whatever its widths" (seed: u16, pressure: Pressure) {
   expect_no_spikes_with_widths(seed, each(0.0, 0.1, 0.5), pressure)
+}
+
+// Jitter can make a bend sharp enough to be a corner, where the line is free to turn.
+fn expect_no_hooks(pieces: [Piece]) {
+  for run in rules.runs(pieces) { expect rules.sharpest_turn(run, 2.0) < 90.0 }
+}
+
+test "no pause leaves a hook, though the pen shakes by up to a whole tolerance" (
+  seed: u16,
+  pressure: Pressure,
+) {
+  points = each(stroll(seed, 0.7), stroll(seed, 1.0), in_whole_pixels(stroll(seed, 0.5)))
+  pieces = fit(points, 1.0)
+  rules.expect_all(points, pieces, 1.0)
+  expect_no_hooks(pieces)
+
+  widths = pressed(points.size, pressure, seed)
+  parts = fit_with_widths(paired(points, widths), 1.0, 0.25)
+  width_rules.expect_all(points, widths, parts, 1.0, 0.25)
+  expect_no_hooks(plain(parts))
 }

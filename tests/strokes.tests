@@ -96,6 +96,29 @@ pub fn with_pauses(samples: [Point], seed: Int) -> List<Point> {
   paused
 }
 
+// A stroke that's slow or quick, and turns by up to 4 degrees for each unit that it goes, but no
+// more than 30 at a time. It often pauses, for a moment or for long, and then shakes by up to
+// `radius`.
+pub fn stroll(seed: Int, radius: F64) -> List<Point> {
+  var rng = random.new(seed), at = point(rng.float(), rng.float()), samples = List<Point>()
+  var heading = rng.float() * tau
+  (longest_step, longest_pause) = ([4.0, 8.0, 25.0, 60.0][rng.below(4)], [3, 8, 30][rng.below(3)])
+  for _ in 0..2 + rng.below(7) {
+    samples.push(at)
+    for _ in 0..rng.below(2) * (1 + rng.below(longest_pause)) {
+      // The widest shakes are the hardest, so most are near the limit.
+      angle = rng.float() * tau
+      samples.push(at + point(angle.cos(), angle.sin()) * (radius * (1.0 - rng.float().powi(3))))
+    }
+
+    step = longest_step * (0.1 + 0.9 * rng.float())
+    heading += (min(4.0 * step, 30.0) * (2.0 * rng.float() - 1.0)).to_radians()
+    at += point(heading.cos(), heading.sin()) * step
+  }
+
+  samples
+}
+
 // A generated stroke is a list of these. Between them they rest, crawl, leap, curl and turn back.
 pub data Gesture { turn: i8, curl: i8, pace: Pace, steps: Steps }
 pub type Steps = Int where 1 <= it <= 24
