@@ -14,6 +14,12 @@ pub fn is_within(a: Point, b: Point, radius: F64) -> Bool {
   ((a - b) / radius).length_squared() <= 1.0
 }
 
+// Returns where you get to by going from `from` to `to`, but no further than `limit`.
+pub fn toward(from: Point, to: Point, limit: F64) -> Point {
+  away = distance(from, to)
+  if away > limit { from + (to - from) * (limit / away) } else { to }
+}
+
 // Returns the point of the segment from `a` to `b` that's nearest to `point`.
 pub fn nearest_on_segment(point: Point, a: Point, b: Point) -> Point {
   direction = (b - a).normalize() else return a

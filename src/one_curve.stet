@@ -140,9 +140,12 @@ pub fn bridge(start: Knot, end: Knot, gap: F64, tolerance: F64, course: Course) 
 }
 
 // Shortens the handle at a bridge's `near` end, if it would swing out from a straight course. On
-// any course, one that points backward would carry the line on past where the pen turned.
+// any course, one that isn't heading the pen's way would make a hook, or run on past where it
+// turned.
 fn reined_in(control: Point, near: Point, far: Point, tolerance: F64, course: Course) -> Point {
-  if course == :winding and (control - near).dot(far - near) >= 0.0 { return control }
+  if course == :winding and is_aligned(control - near, (far - near).normalize_or_zero()) {
+    return control
+  }
 
   // Rounding would lose the direction of a handle that's too short, and so leave a kink.
   if is_lost_in_rounding(tolerance, near) { return control }
@@ -371,5 +374,9 @@ pub fn stays_near(curve: Cubic, from: Point, to: Point, tolerance: F64, course: 
 fn heads_along(curve: Cubic, step: Point) -> Bool {
   heading = step.normalize_or_zero()
   legs = [curve.control1 - curve.start, curve.control2 - curve.control1, curve.end - curve.control2]
-  legs.all(leg => leg.dot(heading) >= min_alignment * leg.length())
+  legs.all(leg => is_aligned(leg, heading))
+}
+
+fn is_aligned(leg: Point, heading: Point) -> Bool {
+  leg.dot(heading) >= min_alignment * leg.length()
 }

@@ -4,6 +4,7 @@ import ./geometry { Cubic, Point, distance, may_be_straight }
 import ./knots { Knot }
 import ./one_curve { Course }
 import ./promises { are_finite, is_faithful, is_unbroken, spans, stands_for, starts_at, ends_at }
+import ./trails { Trail }
 
 // A curve, and the samples that it stands for. Those run from `first` to `last`, inclusive.
 // If it ends at a corner, the curve ends exactly on sample `last`. Otherwise it turns smoothly into
@@ -46,7 +47,8 @@ pub fn between(
 
   known = samples[start.sample..=horizon.clamp(start.sample, end.sample)]
   course: Course = if may_be_straight(known, tolerance) { :straight } else { :winding }
-  parts = split(samples, start, end, tolerance, course, max_uneven_depth)
+  trail = Trail.new(samples, start, end, tolerance)
+  parts = split(samples, start, end, tolerance, course, trail, max_uneven_depth)
   merged(samples, parts, start, end, tolerance, course)
 }
 
@@ -93,9 +95,10 @@ fn split(
   end: Knot,
   tolerance: F64,
   course: Course,
+  trail: Trail,
   uneven_left: Size,
 ) -> List<Piece> {
-  require start.sample < end.sample < samples.size
+  require start.sample < end.sample < samples.size, trail.covers(start.sample, end.sample)
   proved require are_finite(samples)
   proved require stands_for(start, samples, tolerance) and stands_for(end, samples, tolerance)
 
@@ -121,13 +124,13 @@ fn split(
     :fits(curve) => [Piece { curve, first, last, ends_at_corner: end.is_corner }]
     :misses(worst) => {
       wanted = first + if uneven_left > 0 { worst } else { (last - first) / 2 }
-      join = knots.smooth(samples, first, wanted.clamp(earliest, latest), last, tolerance)
+      join = knots.smooth(samples, trail, first, wanted.clamp(earliest, latest), last, tolerance)
 
       left = max(uneven_left - 1, 0)
 
       // allow(deep-input): Past max_uneven_depth each level halves the run, so there are under 80.
-      split(samples, start, join, tolerance, course, left)
-        + split(samples, join, end, tolerance, course, left)
+      split(samples, start, join, tolerance, course, trail, left)
+        + split(samples, join, end, tolerance, course, trail, left)
     }
   }
 }

@@ -3,7 +3,8 @@ import ../tests/strokes { waves }
 
 test "runs that are cut in half keep the rules too" {
   samples = waves(201, 4.0)
-  halved = split(samples, knots.pinned(samples, 0), knots.pinned(samples, 200), 1.0, :winding, 0)
+  (start, end) = (knots.pinned(samples, 0), knots.pinned(samples, 200))
+  halved = split(samples, start, end, 1.0, :winding, Trail.new(samples, start, end, 1.0), 0)
   expect halved.any(piece => piece.last == 100) and halved.any(piece => piece.last == 50)
   rules.expect_all(samples, halved, 1.0)
 }

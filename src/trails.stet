@@ -1,0 +1,81 @@
+// The pen's trail: where it went between two knots, with its jitter taken out.
+//
+// Where the pen pauses, the samples say nothing of which way it's heading, and a curve that chases
+// them grows a hook. So joins are read from the trail.
+
+import ./geometry { Point, is_within, toward }
+import ./knots { Knot, max_jitter, max_shift }
+
+// `points` has one for each sample from `first` on. `lead_in` is where the line was before them.
+pub type Trail { first: Size, points: List<Point>, lead_in: Point, tolerance: F64 }
+
+pub fn Trail.covers(self, first: Size, last: Size) -> Bool {
+  @first <= first <= last < @first + @points.size
+}
+
+// The pen drags a weight on a slack string, which stays still while the pen only jitters. The
+// weight lags, so the trail is halfway between it and one that's dragged back from the end.
+pub fn Trail.new(samples: [Point], start: Knot, end: Knot, tolerance: F64) -> Trail {
+  require start.sample < end.sample < samples.size
+
+  claim result.covers(start.sample, end.sample)
+
+  run = samples[start.sample..=end.sample]
+  (string, jitter) = (max_shift * tolerance, max_jitter * tolerance)
+  var points = List.filled(run.size, start.point)
+  for i in 1..run.size - 1 { points[i] = toward(run[i], points[i - 1], string) }
+
+  var weight = end.point
+  points[run.size - 1] = weight
+  for i in reverse 1..run.size - 1 {
+    weight = toward(run[i], weight, string)
+
+    // A sample with no close neighbor shows no jitter, and the weights would only cut its corner.
+    is_paused = is_within(run[i - 1], run[i], jitter) or is_within(run[i + 1], run[i], jitter)
+    points[i] = if is_paused { points[i].mix(weight, 0.5) } else { run[i] }
+  }
+
+  lead_in = start.point - (start.direction else Point.zero()) * (span * tolerance)
+  Trail { first: start.sample, points, lead_in, tolerance }
+}
+
+// Returns the points for the samples from `first` to `last`, inclusive.
+pub fn Trail.part(self, first: Size, last: Size) -> [Point] {
+  require @covers(first, last)
+
+  claim result.size == last - first + 1
+
+  @points[first - @first..=last - @first]
+}
+
+// How far to each side the trail's turns are measured, in tolerances.
+const span = 2.0
+
+// We look no further than this many samples for that, or a long pause would take quadratic time.
+const max_look = 64
+
+// Returns where the trail was, a span before the sample, or as near to that as we can see.
+fn Trail.behind(self, sample: Size) -> Point {
+  require @covers(sample, sample)
+
+  (at, reach) = (sample - @first, span * @tolerance)
+  seen = @points[max(at - max_look, 0)..at]
+  furthest = if at > max_look { seen[0] } else { @lead_in }
+  seen.last_where(point => not is_within(point, @points[at], reach)) else furthest
+}
+
+fn Trail.ahead(self, sample: Size) -> Point {
+  require @covers(sample, sample)
+
+  (at, reach) = (sample - @first, span * @tolerance)
+  seen = @points[at..min(at + max_look + 1, @points.size)]
+  seen.first_where(point => not is_within(point, seen[0], reach)) else seen[seen.size - 1]
+}
+
+// Returns which way the pen was heading, unless it stayed still or turned straight back.
+pub fn Trail.heading(self, sample: Size) -> Point? {
+  require @covers(sample, sample)
+
+  (here, reach) = (@points[sample - @first], span * @tolerance)
+  (toward(here, @ahead(sample), reach) - toward(here, @behind(sample), reach)).normalize()
+}
