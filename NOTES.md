@@ -9,7 +9,7 @@
 3. A clearly sharp turn gets its corner. A corner that was detected is never smoothed over: one curve ends exactly on it, and the next begins there.
 4. A settled piece never changes, in shape or in width, whether I add samples or take them back.
 5. The line has no gaps, and no kinks except at corners. A piece that isn't a spot has a direction at each smooth join. At the limits of F64 a join may kink too: where the tolerance is under about 1e-12 of the coordinates, or distances are above about 1e150 or below about 1e-150.
-6. A curve doesn't swing out to where my pen never went, and has no spike or loop where my pen turned gently. A stroke that I drew straight stays straight, and doesn't run on past where my pen turned back. README.md gives the limits.
+6. A curve doesn't swing out to where my pen never went, and has no spike, hook or loop where my pen turned gently or only paused. A stroke that I drew straight stays straight, and doesn't run on past where my pen turned back. README.md gives the limits.
 7. A sample that's refused leaves my stroke as it was.
 8. The line starts and ends exactly where my stroke does, and meets my samples in the order that I drew them.
 9. A piece is marked as ending at a corner only where one was detected, and never if I turn corners off.
@@ -22,8 +22,6 @@
 16. The number that I'm told is exactly how many samples went.
 
 Curves may change from one version to the next wherever they break one of these.
-
-**A known fault, against rule 6, which has no exception.** A few in 65,536 quick strokes that pause with jitter turn by 90 to 100 degrees at the pause, with widths or without. One is `jittered(with_pauses(flourish(52617), 52617), 0.5, 52617)` from tests/strokes.tests, at a tolerance of 1.
 
 ## Other rules
 - A corner is a turn of 60 degrees or more, measured four tolerances to each side. The caller can change both numbers. A turn that only just qualifies may be missed, by the margin in README.md.

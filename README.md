@@ -147,7 +147,7 @@ They all hold for a `WidthFitter` and `fit_with_widths` too, and so do these.
 - A few curves are enough, and they settle while the stroke goes on.
 - Curves meet without a kink, except at corners, and within 0.8 tolerances of their shared sample.
 - Between two samples, a curve strays from the straight line that joins them by no more than the tolerance plus a quarter of their distance. A straight run stays within two tolerances of its steps, so it neither swings out nor runs on past where the pen turned back.
-- The line has no spike or loop where the pen turned gently, however far apart the samples are, and whether or not it paused. NOTES.md has a rare known fault in this.
+- Where the pen turns gently, and only jitters within a tolerance of where it pauses, the line has no spike, hook or loop. Away from corners, it turns by under 90 degrees, measured two tolerances to each side, however far apart the samples are.
 - Those hold with widths too. A piece that isn't a spot has a direction at each smooth join, and across a blot, the line leaves in the direction that it arrived.
 - From one sample to the next, the width stays between their two widths, give or take the width tolerance.
 - A stroke has the same corners with widths as without. If its width never changes, it has the same curves and ranges too.

@@ -2,12 +2,15 @@
 
 import vectors { vec2 }
 import ./geometry { Cubic, Point, distance, is_within, nearest_on_segment }
+import ./hooks { has_hook }
 import ./knots { Knot }
 import ./least_squares { NormalEquations }
 import ./promises { blur, is_finite, is_timetable, passes_in_order }
+import ./trails { Trail }
 
 // These only decide how hard we try. A run that we give up on is split.
 const max_rounds = 16
+const plain_steps = 2
 const min_progress = 0.9  // A round has to shrink the worst error to this share of what it was.
 
 // How much an error along the curve counts, beside one across it. A Newton step slides such an
@@ -34,14 +37,22 @@ pub type Attempt = fits(Cubic) | misses(Size)
 
 // Looks for a curve from `start` to `end` that passes within the tolerance of the samples between,
 // in order. `run` includes the knots' own samples.
-pub fn attempt(run: [Point], start: Knot, end: Knot, tolerance: F64, course: Course) -> Attempt {
-  require run.size >= 3
+pub fn attempt(
+  run: [Point],
+  start: Knot,
+  end: Knot,
+  tolerance: F64,
+  course: Course,
+  trail: Trail,
+) -> Attempt {
+  require run.size >= 3, trail.covers(start.sample, end.sample)
 
   claim is_sound(result, run, start, end, tolerance)
 
   if run.any(sample => is_lost_in_rounding(tolerance, sample)) { return :misses(run.size / 2) }
   search(run, start, end, tolerance, (curve, times) => {
     stays_on_path(curve, run, times, tolerance, course)
+      and not has_hook(curve, trail, start.sample, end.sample, tolerance)
   }).0
 }
 
@@ -91,17 +102,18 @@ fn search(
   times[0] = 0.0
 
   var curve = first_guess(start, end, length / 3.0), worst = 1, last_error = F64.infinity()
+  var was_refused = false
   for round in 0..max_rounds {
     invariant runs_between(curve, start.point, end.point) and 0 < worst < run.size - 1
 
     weight = if round == 0 { 1.0 } else { sliding_weight }
     curve = improved(curve, run, times, start.direction, end.direction, weight)
     curve = with_forward_handles(curve, start.direction, end.direction, shortest)
-    for i in 1..run.size - 1 { times[i] = newton_step(curve, run[i], times[i]) }
-    put_in_order(edit times)
+    retime(edit times, curve, run)
 
-    if passes_samples(curve, run, times, tolerance) and will_do(curve, times) {
-      return (:fits(curve), times)
+    if passes_samples(curve, run, times, tolerance) {
+      if will_do(curve, times) { return (:fits(curve), times) }
+      was_refused = true
     }
 
     (furthest, error) = worst_sample(curve, run, times)
@@ -110,7 +122,25 @@ fn search(
     last_error = error
   }
 
+  // Least squares goes out of its way to meet jitter, where a plain curve may be near enough.
+  if was_refused {
+    guess = first_guess(start, end, distance(start.point, end.point) / 3.0)
+    curve = with_forward_handles(guess, start.direction, end.direction, shortest)
+    for _ in 0..plain_steps { retime(edit times, curve, run) }
+    if passes_samples(curve, run, times, tolerance) and will_do(curve, times) {
+      return (:fits(curve), times)
+    }
+  }
+
   (:misses(worst), times)
+}
+
+// Matches each sample between the run's ends with a nearer point of the curve.
+fn retime(edit times: [F64], curve: Cubic, run: [Point]) {
+  require times.size == run.size
+
+  for i in 1..run.size - 1 { times[i] = newton_step(curve, run[i], times[i]) }
+  put_in_order(edit times)
 }
 
 pub spec fn runs_between(curve: Cubic, start: Point, end: Point) -> Bool {

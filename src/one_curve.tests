@@ -5,8 +5,12 @@ const wave = Cubic {
   end: vec2(200.0, 40.0),
 }
 
+fn attempt_between(run: [Point], start: Knot, end: Knot, tolerance: F64) -> Attempt {
+  attempt(run, start, end, tolerance, :winding, Trail.new(run, start, end, tolerance))
+}
+
 fn free_attempt(run: [Point], tolerance: F64) -> Attempt {
-  attempt(run, knots.pinned(run, 0), knots.pinned(run, run.size - 1), tolerance, :winding)
+  attempt_between(run, knots.pinned(run, 0), knots.pinned(run, run.size - 1), tolerance)
 }
 
 test "it finds the curve that the samples came from, though they're unevenly spaced" {
@@ -22,7 +26,7 @@ test "it keeps to the directions of smooth knots" {
   arriving = vec2(1.0.cos(), 1.0.sin())
   start = Knot { sample: 0, point: run[0], direction: vec2(1.0, 0.0) }
   end = Knot { sample: 20, point: run[20], direction: arriving }
-  :fits(curve) = attempt(run, start, end, 0.05, :winding) else panic("no curve fits")
+  :fits(curve) = attempt_between(run, start, end, 0.05) else panic("no curve fits")
   expect curve.control1.y == 0.0 and curve.control1.x > 0.0
   expect distance((curve.end - curve.control2).normalize_or_zero(), arriving) < 1e-12
 }

@@ -49,7 +49,7 @@ pub fn between(
   course: Course = if may_be_straight(known, tolerance) { :straight } else { :winding }
   trail = Trail.new(samples, start, end, tolerance)
   parts = split(samples, start, end, tolerance, course, trail, max_uneven_depth)
-  merged(samples, parts, start, end, tolerance, course)
+  merged(samples, parts, start, end, tolerance, course, trail)
 }
 
 // Joins neighbors that one curve can replace. An early split often turns out not to be needed once
@@ -61,7 +61,9 @@ fn merged(
   end: Knot,
   tolerance: F64,
   course: Course,
+  trail: Trail,
 ) -> List<Piece> {
+  require trail.covers(start.sample, end.sample)
   proved require spans(pieces, samples, start, end, tolerance)
 
   claim spans(result, samples, start, end, tolerance)
@@ -77,7 +79,7 @@ fn merged(
     }
 
     to = if i == pieces.size - 1 { end } else { knot_after(pieces[i]) }
-    if one_curve.attempt(samples[from.sample..=to.sample], from, to, tolerance, course)
+    if one_curve.attempt(samples[from.sample..=to.sample], from, to, tolerance, course, trail)
         is :fits(curve) {
       current = Piece { ..pieces[i], curve, first: from.sample }
     } else {
@@ -120,7 +122,7 @@ fn split(
     return [Piece { curve, first, last, ends_at_corner: end.is_corner }]
   }
 
-  match one_curve.attempt(samples[first..=last], start, end, tolerance, course) {
+  match one_curve.attempt(samples[first..=last], start, end, tolerance, course, trail) {
     :fits(curve) => [Piece { curve, first, last, ends_at_corner: end.is_corner }]
     :misses(worst) => {
       wanted = first + if uneven_left > 0 { worst } else { (last - first) / 2 }

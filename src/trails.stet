@@ -1,7 +1,7 @@
 // The pen's trail: where it went between two knots, with its jitter taken out.
 //
 // Where the pen pauses, the samples say nothing of which way it's heading, and a curve that chases
-// them grows a hook. So joins are read from the trail.
+// them grows a hook. So joins are read from the trail, and curves are checked against it.
 
 import ./geometry { Point, is_within, toward }
 import ./knots { Knot, max_jitter, max_shift }
@@ -35,8 +35,14 @@ pub fn Trail.new(samples: [Point], start: Knot, end: Knot, tolerance: F64) -> Tr
     points[i] = if is_paused { points[i].mix(weight, 0.5) } else { run[i] }
   }
 
-  lead_in = start.point - (start.direction else Point.zero()) * (span * tolerance)
-  Trail { first: start.sample, points, lead_in, tolerance }
+  // A join that settled in a pause may point backward, but the line didn't come from that way.
+  var trail = Trail { first: start.sample, points, lead_in: start.point, tolerance }
+  if start.direction is some(direction) {
+    is_forward = direction.dot(trail.ahead(start.sample) - start.point) >= 0.0
+    trail.lead_in -= (if is_forward { direction } else { -direction }) * (span * tolerance)
+  }
+
+  trail
 }
 
 // Returns the points for the samples from `first` to `last`, inclusive.
@@ -49,13 +55,13 @@ pub fn Trail.part(self, first: Size, last: Size) -> [Point] {
 }
 
 // How far to each side the trail's turns are measured, in tolerances.
-const span = 2.0
+pub const span = 2.0
 
 // We look no further than this many samples for that, or a long pause would take quadratic time.
 const max_look = 64
 
 // Returns where the trail was, a span before the sample, or as near to that as we can see.
-fn Trail.behind(self, sample: Size) -> Point {
+pub fn Trail.behind(self, sample: Size) -> Point {
   require @covers(sample, sample)
 
   (at, reach) = (sample - @first, span * @tolerance)
@@ -64,7 +70,8 @@ fn Trail.behind(self, sample: Size) -> Point {
   seen.last_where(point => not is_within(point, @points[at], reach)) else furthest
 }
 
-fn Trail.ahead(self, sample: Size) -> Point {
+// Returns where it will be a span after the sample, likewise.
+pub fn Trail.ahead(self, sample: Size) -> Point {
   require @covers(sample, sample)
 
   (at, reach) = (sample - @first, span * @tolerance)

@@ -72,11 +72,7 @@ fn expect_no_hooks(pieces: [Piece]) {
   for run in rules.runs(pieces) { expect rules.sharpest_turn(run, 2.0) < 90.0 }
 }
 
-test "no pause leaves a hook, though the pen shakes by up to a whole tolerance" (
-  seed: u16,
-  pressure: Pressure,
-) {
-  points = each(stroll(seed, 0.7), stroll(seed, 1.0), in_whole_pixels(stroll(seed, 0.5)))
+fn expect_no_hooks_either_way(points: [Point], pressure: Pressure, seed: Int) {
   pieces = fit(points, 1.0)
   rules.expect_all(points, pieces, 1.0)
   expect_no_hooks(pieces)
@@ -85,4 +81,16 @@ test "no pause leaves a hook, though the pen shakes by up to a whole tolerance" 
   parts = fit_with_widths(paired(points, widths), 1.0, 0.25)
   width_rules.expect_all(points, widths, parts, 1.0, 0.25)
   expect_no_hooks(plain(parts))
+}
+
+test "no pause leaves a hook, though the pen shakes by up to a whole tolerance" (
+  seed: u16,
+  pressure: Pressure,
+) {
+  points = each(stroll(seed, 0.7), stroll(seed, 1.0), in_whole_pixels(stroll(seed, 0.5)))
+  expect_no_hooks_either_way(points, pressure, seed)
+}
+
+test "nor does a cut that settles in a pause, just where the line points backward" {
+  expect_no_hooks_either_way(stroll(54027, 1.0), :erratic, 54027)
 }

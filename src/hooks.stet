@@ -1,0 +1,86 @@
+// Tells a hook that only chases jitter from one that the pen drew.
+
+import ./geometry { Cubic, Point, distance, is_within, nearest_on_segment, toward }
+import ./trails { Trail }
+
+// A change of heading of `degrees` or more, measured `span` tolerances to each side.
+data Sharpness { degrees: F64, span: F64 }
+
+// A hook is 90 degrees over 2 tolerances. We see only some points of a curve, and not its real
+// neighbors, so we refuse less than that. Small spikes are refused too, since two can make a hook.
+const near_hook = Sharpness { degrees: 70.0, span: 1.6 }
+const spike = Sharpness { degrees: 110.0, span: 0.6 }
+
+// Both are allowed where the pen's trail turns this sharply.
+const drawn_hook = Sharpness { degrees: 80.0, span: trails.span }
+
+// A pause can take many curves, whose swings would add up. So where the trail stays within the
+// first of these, a curve keeps within the second of it. Both are in tolerances.
+const pause_radius = 3.0
+const max_wander = 0.4
+
+// Says whether the curve for the samples from `first` to `last` would give the line a hook.
+pub fn has_hook(curve: Cubic, trail: Trail, first: Size, last: Size, tolerance: F64) -> Bool {
+  require trail.covers(first, last)
+
+  part = trail.part(first, last)
+  is_pause = part.all(point => is_within(point, part[0], pause_radius * tolerance))
+  if is_pause and wanders(curve, part, max_wander * tolerance) { return true }
+
+  // A hook may be at a join, so just over a span of the trail stands in for each neighbor.
+  before = toward(curve.start, trail.behind(first), 1.01 * trails.span * tolerance)
+  after = toward(curve.end, trail.ahead(last), 1.01 * trails.span * tolerance)
+  line = [before] + flattened(curve, tolerance) + [after]
+  (turns_by(line, near_hook, tolerance) or turns_by(line, spike, tolerance))
+    and not turns_by(thinned([before] + part + [after], tolerance / 4.0), drawn_hook, tolerance)
+}
+
+fn wanders(curve: Cubic, part: [Point], room: F64) -> Bool {
+  for step in 1..8 {
+    if not is_beside(curve.at(F64(step) / 8.0), part, room) { return true }
+  }
+
+  false
+}
+
+fn is_beside(point: Point, line: [Point], room: F64) -> Bool {
+  for i in 1..line.size {
+    if is_within(point, nearest_on_segment(point, line[i - 1], line[i]), room) { return true }
+  }
+
+  false
+}
+
+// Says whether a line is that sharp at any of its points.
+fn turns_by(line: [Point], sharpness: Sharpness, tolerance: F64) -> Bool {
+  (far, angle) = ((sharpness.span * tolerance).powi(2), sharpness.degrees.to_radians())
+  (sine, cosine) = (angle.sin(), angle.cos())
+  for i, middle in line {
+    from = line[..i].last_where(point => (point - middle).length_squared() > far) else continue
+    to = line[i..].first_where(point => (point - middle).length_squared() > far) else continue
+    (before, after) = (middle - from, to - middle)
+    if before.dot(after) * sine < before.cross(after).abs() * cosine { return true }
+  }
+
+  false
+}
+
+// Returns points along the curve. It can only bend tightly where it's slow, and there they're
+// close.
+fn flattened(curve: Cubic, tolerance: F64) -> List<Point> {
+  length = distance(curve.start, curve.control1)
+    + distance(curve.control1, curve.control2)
+    + distance(curve.control2, curve.end)
+  steps = (8.0 + 4.0 * (length / tolerance).sqrt()).to_int_clamped(8, 256)
+  List.filled_by(steps + 1, i => curve.at(F64(i) / F64(steps)))
+}
+
+// Leaves out each point that's within `gap` of the last one that was kept.
+fn thinned(line: [Point], gap: F64) -> List<Point> {
+  var kept = List<Point>()
+  for point in line {
+    if not (kept.last() is some(latest) and is_within(point, latest, gap)) { kept.push(point) }
+  }
+
+  kept
+}
