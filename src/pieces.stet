@@ -72,6 +72,7 @@ fn merged(
   for i in 1..pieces.size {
     invariant starts_at(current, from) and is_faithful(current, samples, tolerance)
     invariant ends_at(current, knot_after(pieces[i - 1]))
+    invariant every piece in done { not piece.ends_at_corner }
     invariant if done.is_empty() {
       starts_at(current, start)
     } else {
@@ -83,6 +84,7 @@ fn merged(
         is :fits(curve) {
       current = Piece { ..pieces[i], curve, first: from.sample }
     } else {
+      prove not current.ends_at_corner
       done.push(current)
       (from, current) = (knot_after(current), pieces[i])
     }
