@@ -10,7 +10,7 @@
 // corner.
 
 import ./geometry { Bounds, Point, distance, turn }
-import ./turns { Turn }
+import ./turns { Bend }
 
 // `angle` is in radians. With none, nothing is a corner.
 pub data Rule { reach: F64, angle: F64? }
@@ -154,29 +154,29 @@ fn next_corner(
   if from >= to { return found }
 
   var sharp = turns.between(samples, from, to, previous, newest, reach)
-  sharp.retain(measured => measured.angle >= angle + margin)
-  while sharp.find_max_by(measured => measured.angle) is some(sharpest) {
+  sharp.retain(bend => bend.turn >= angle + margin)
+  while sharp.find_max_by(bend => bend.turn) is some(sharpest) {
+    invariant every bend in sharp { bend.back < from <= bend.sample < to <= bend.ahead <= newest }
     decreases sharp.size
 
     if found is some(corner) and serves(samples, corner, sharp, to, reach) { break }
 
-    sample = from + (samples[from..to].find(sharp[sharpest].point) else panic("it's a sample"))
-    side = bend_at(samples, sample, previous, newest, reach) else panic("a turn has arms")
-    top = tip(samples, side.back, side.ahead) else panic("a sample is between its arms")
+    side = sharp[sharpest]
+    top = tip(samples, side.back, side.ahead) else side.sample
 
     // A turn doesn't count if it's within reach of either end of the stroke, and nor do its sides.
     is_by_an_end = (previous == 0 and arm_before(samples, top, 0, reach) is none)
       or (has_ended and arm_after(samples, top, newest, reach) is none)
     if is_by_an_end and turn_short_of(samples, side, top) < angle / 2.0 {
       _ = sharp.swap_remove(sharpest)
-      sharp.retain(measured => distance(measured.point, samples[top]) >= reach)
+      sharp.retain(bend => distance(samples[bend.sample], samples[top]) >= reach)
       continue
     }
 
     // The tip makes a better corner than the side, if it will do.
     is_sharp = bend_at(samples, top, previous, newest, reach) is some(bend) and bend.turn >= angle
     is_better = is_sharp and top > earliest and serves(samples, top, sharp, to, reach)
-    return if is_better { top } else { sample }
+    return if is_better { top } else { side.sample }
   }
 
   found
@@ -191,12 +191,13 @@ fn turn_short_of(samples: [Point], bend: Bend, top: Size) -> F64 {
   turn(samples[back], samples[bend.sample], samples[ahead])
 }
 
-// Says whether a corner is within reach of these turns. Nothing before a corner is looked at again,
+// Says whether a corner is within reach of these bends. Nothing before a corner is looked at again,
 // so it has to be within reach of the samples from `unmeasured` up to it too.
-fn serves(samples: [Point], corner: Size, sharp: [Turn], unmeasured: Size, reach: F64) -> Bool {
+fn serves(samples: [Point], corner: Size, sharp: [Bend], unmeasured: Size, reach: F64) -> Bool {
   require corner < samples.size
+  proved require every bend in sharp { bend.sample < samples.size }
 
-  points = sharp.map(measured => measured.point) + samples[min(unmeasured, corner)..corner]
+  points = sharp.map(bend => samples[bend.sample]) + samples[min(unmeasured, corner)..corner]
   points.all(point => distance(point, samples[corner]) < reach)
 }
 
@@ -245,9 +246,6 @@ fn climb(samples: [Point], guess: Size, stop: Size, first: Size, last: Size, rea
 
   none
 }
-
-// A sample, the ends of its arms, and how far they turn.
-data Bend { back: Size, sample: Size, ahead: Size, turn: F64 }
 
 // Returns none unless both arms end within `first..=last`.
 fn bend_at(samples: [Point], sample: Size, first: Size, last: Size, reach: F64) -> Bend? {

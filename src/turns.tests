@@ -2,14 +2,12 @@ import vectors { vec2 }
 import ../tests/strokes { in_whole_pixels, jittered, polyline }
 
 // Measures one sample the slow and plain way.
-fn plain_turn(samples: [Point], sample: Size) -> Turn? {
+fn plain_bend(samples: [Point], sample: Size) -> Bend? {
   point = samples[sample]
-  back = try samples[..sample].last_where(other => distance(other, point) >= 4.0)
-  ahead = try samples[sample..].first_where(other => distance(other, point) >= 4.0)
-  Turn { point, angle: turn(back, point, ahead) }
+  back = try samples[..sample].find_last_where(other => distance(other, point) >= 4.0)
+  ahead = sample + try samples[sample..].find_where(other => distance(other, point) >= 4.0)
+  Bend { back, sample, ahead, turn: turn(samples[back], point, samples[ahead]) }
 }
-
-fn in_order(turns: [Turn]) -> List<Turn> { turns.sorted_by(one => (one.point.x, one.point.y)) }
 
 // The pen crawls to a place that's this many halves from the origin.
 type Half = Int where -9 <= it <= 9
@@ -28,13 +26,14 @@ test "each sample gets the turn that it would alone, however the pen rests and c
   samples = if seed % 2 == 0 { in_whole_pixels(shaky) } else { shaky }
   (from, to) = (before.size * steps + 1, (before.size + 1) * steps + 1)
 
-  expected = List.filled_by(to - from, i => from + i).filter_map(i => plain_turn(samples, i))
-  expect in_order(between(samples, from, to, 0, samples.size - 1, 4.0)) == in_order(expected)
+  expected = List.filled_by(to - from, i => from + i).filter_map(i => plain_bend(samples, i))
+  found = between(samples, from, to, 0, samples.size - 1, 4.0)
+  expect found.sorted_by(bend => bend.sample) == expected
 }
 
 test "an arm reaches back across a long rest, but not past the first sample that it may use" {
   rest = List.filled(500, vec2(-1.0, 0.0))
   samples = [vec2(-9.0, 0.0)] + rest + [vec2(0.0, 0.0), vec2(0.0, 9.0)]
-  expect between(samples, 501, 502, 0, 502, 4.0).map(one => one.angle.to_degrees()) == [90.0]
+  expect between(samples, 501, 502, 0, 502, 4.0).map(bend => bend.turn.to_degrees()) == [90.0]
   expect between(samples, 501, 502, 1, 502, 4.0).is_empty()
 }
