@@ -2,7 +2,7 @@
 
 pub type Unknowns = [F64; 4]
 
-// Only the lower triangle of the matrix is kept, since it's symmetric.
+// The matrix is symmetric, so only its lower triangle is read. It's quicker to add to all of it.
 pub type NormalEquations { matrix: [Unknowns; 4] = [[0.0; 4]; 4], targets: Unknowns = [0.0; 4] }
 
 pub fn NormalEquations.new() -> NormalEquations { NormalEquations {} }
@@ -10,7 +10,7 @@ pub fn NormalEquations.new() -> NormalEquations { NormalEquations {} }
 // Asks for the dot product of `row` and the unknowns to be close to `target`.
 pub fn NormalEquations.add(edit self, row: Unknowns, target: F64, weight: F64) {
   for i in 0..4 {
-    for j in 0..=i { @matrix[i][j] += weight * row[i] * row[j] }
+    for j in 0..4 { @matrix[i][j] += weight * row[i] * row[j] }
     @targets[i] += weight * row[i] * target
   }
 }
