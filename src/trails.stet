@@ -6,7 +6,7 @@
 import ./geometry { Point, is_within, toward }
 import ./knots { Knot, max_jitter, max_shift }
 
-// `points` has one for each sample from `first` on. `lead_in` is where the line was before them.
+// `points` has one for each sample from `first` on. `lead_in` is where the pen was before them.
 pub type Trail { first: Size, points: List<Point>, lead_in: Point, tolerance: F64 }
 
 pub fn Trail.covers(self, first: Size, last: Size) -> Bool {
@@ -35,14 +35,12 @@ pub fn Trail.new(samples: [Point], start: Knot, end: Knot, tolerance: F64) -> Tr
     points[i] = if is_paused { points[i].mix(weight, 0.5) } else { run[i] }
   }
 
-  // A join that settled in a pause may point backward, but the line didn't come from that way.
-  var trail = Trail { first: start.sample, points, lead_in: start.point, tolerance }
-  if start.direction is some(direction) {
-    is_forward = direction.dot(trail.ahead(start.sample) - start.point) >= 0.0
-    trail.lead_in -= (if is_forward { direction } else { -direction }) * (span * tolerance)
-  }
-
-  trail
+  // A join that settled in a pause may point any way, so we look at where the pen came from.
+  earlier = samples[..if start.direction is none { 0 } else { start.sample }].last_items(max_look)
+  lead_in = earlier.last_where(sample => not is_within(sample, start.point, span * tolerance))
+    else earlier.first()
+    else start.point
+  Trail { first: start.sample, points, lead_in, tolerance }
 }
 
 // Returns the points for the samples from `first` to `last`, inclusive.

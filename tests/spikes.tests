@@ -91,6 +91,15 @@ test "no pause leaves a hook, though the pen shakes by up to a whole tolerance" 
   expect_no_hooks_either_way(points, pressure, seed)
 }
 
+test "nor does a piece that settles in a pause at the very start" {
+  first = [(-1, 0), (0, 0), (1, 0), (0, 0), (1, 0), (-1, 0), (0, -1), (1, 0), (0, 0), (0, -1)]
+  step = [(-1, 0), (0, -1), (1, 0), (2, 4), (1, 7), (2, 6), (2, 6), (1, 7), (1, 7), (2, 6)]
+  second = [(2, 6), (2, 7), (2, 7), (2, 8), (2, 6), (2, 8), (1, 7), (2, 7), (2, 6), (1, 7)]
+  longer = [(2, 6), (3, 7), (3, 7), (2, 8), (2, 6), (3, 7), (1, 7), (2, 7), (2, 7)]
+  away = [(-3, 24), (-9, 33), (-9, 32), (-9, 33), (-10, 33), (-22, 52)]
+  expect_no_hooks(fit_both_ways(at_cells(first[..] + step + second + longer + away)))
+}
+
 test "nor does a cut that settles in a pause, just where the line points backward" {
   expect_no_hooks_either_way(stroll(54027, 1.0), :erratic, 54027)
 }
