@@ -1,7 +1,7 @@
 # Notes
 
 ## Open questions
-- May taking back withdraw a settled piece? The ticket doesn't name rule 4, and an app has painted that piece for good. Keeping the piece but not the sample that settled it would leave a trace, against rule 15. So we stop at that sample, and return the smaller number. The cost is that a flick or a guess that settles a piece stays in the stroke. With two guesses a frame on test/take_back.stet's handwriting, that happened on 3% of frames if the app then skipped the real samples that they stood for. If it didn't, it happened on 16%, and there were nearly six times as many pieces. To be rid of those too, either the call has to tell the app what to erase, or the app needs a way to add a sample that settles nothing yet.
+- Is it still a hook (rule 6) if the pen makes pauses only a tolerance or two apart, and flickers by a whole tolerance each way in them? The samples can't tell that from a small, sharp turn, so the line follows them. About 1 in 5,000 gentle whole-pixel strokes with such a flicker then turn by 90 to 104 degrees. At a tolerance of 1, one is (-1, 1), (0, 1), (0, 2), (0, 2), (1, 0), (2, 1), (1, 0), (1, 1), (1, 1), (1, 2), (1, 3). Letting a join move more than 0.8 tolerances off its sample might smooth some of them.
 
 ## Rules that must always hold
 1. Every sample lies within the tolerance of the curve that replaces it.
@@ -30,6 +30,7 @@ Curves may change from one version to the next wherever they break one of these.
 - An empty stroke has no pieces. A single sample is one piece, a dot whose range is 0 to 0. Every other piece spans at least two samples.
 - Repeated points are kept, and each has its own index, but they don't get a curve of their own unless they're the whole stroke or their widths need one.
 - A step back along the line may be smoothed away as jitter, but only if one point of the curve is within the tolerance of both its ends.
+- Where the pen keeps slipping back by two or three tolerances, avoiding hooks can take twice as many curves as following it loosely would.
 - At a smooth join, the curves may meet up to 0.8 tolerances off their shared sample, to shed its noise.
 - A stroke that returns to its start isn't treated as closed, so its ends are neither a corner nor a smooth join.
 - A round bend whose radius is less than about the corner reach counts as a corner. A turn that's within the reach of either end of the stroke, or of the previous corner, doesn't. Nor does a sample on the way into such a turn at an end, though its own arms may turn.
@@ -59,7 +60,7 @@ Curves may change from one version to the next wherever they break one of these.
 
 ### Taking back
 - The latest samples go first, each with its width. Repeated points count one each, and a refused sample doesn't count.
-- A sample whose `add` settled a piece stays, and so do all before it (rules 4 and 15). Every later one can go, in one call or in several.
+- Taking back never withdraws a settled piece. So a sample whose `add` settled one stays, and so do all before it (rules 4 and 15). Every later one can go, in one call or in several.
 - Asking for 0 changes nothing, and asking for more than can go isn't an error. A negative count is the caller's bug, and panics.
 - The next sample gets the first index that was freed.
 - It takes about as long on a page of handwriting as on one word.

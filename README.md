@@ -41,7 +41,7 @@ A `Piece` has a `curve`, the indexes of its `first` and `last` samples (inclusiv
 
 **Between samples,** the line has to guess where the pen went. If the samples from one end or corner to the next all lie within the tolerance of some straight line, it stays within two tolerances of the straight steps that join them. Elsewhere it may leave a step by the tolerance plus a quarter of the step's length, so that quick round strokes stay round.
 
-**A corner** is a turn of at least 60 degrees, measured 4 tolerances to each side, which is its reach. Wherever the stroke turns by 8 degrees more than that angle, there's a corner within a reach. A turn that's inside this margin may be missed, and so may one that the pen dithers on by more than the tolerance. To change the angle or the reach, pass `Fitter.new` or `fit` a last argument such as `strokefit.Options { corner_angle: 40.0, corner_reach: 6.0 }`. With `corner_angle: none`, the whole stroke is smooth.
+**A corner** is a turn of at least 60 degrees, measured 4 tolerances to each side, which is its reach. Wherever the stroke turns by 8 degrees more than that angle, there's a corner within a reach. A turn that's inside this margin may be missed, and so may one that the pen dithers on by more than the tolerance. One that's within a reach of either end of the stroke doesn't count. To change the angle or the reach, pass `Fitter.new` or `fit` a last argument such as `strokefit.Options { corner_angle: 40.0, corner_reach: 6.0 }`. With `corner_angle: none`, the whole stroke is smooth.
 
 **Speed.** A typical stroke takes about 3 µs a sample, so a million samples take about 3 seconds. `tail()` refits all the unsettled samples, which took 0.3 ms for 200 or so. A straight line or a resting pen doesn't settle, so there each call takes longer than the last.
 
@@ -69,7 +69,7 @@ took back 2
 samples 0 to 100
 ```
 
-**Fewer may go than you asked for, so look at the number.** A settled piece never changes, and you may have painted it. So a sample whose `add` returned a piece stays, along with all before it. In our test's handwriting, that's about 1 sample in 30.
+**Fewer may go than you asked for, so look at the number.** A settled piece never changes, and you may have painted it. So a sample whose `add` returned a piece stays, along with all before it. In our test's handwriting, that's about 1 sample in 30, but a sharp flick makes the very corner that pins it. So a flick of three or more samples often stays. To be rid of it, erase the stroke, and `fit` the samples that you want afresh.
 
 **If a tablet's guess stays,** skip the real sample that it stood for. Otherwise the stroke steps back on itself, which makes false corners. To be sure that no guess stays, add the guesses to a `copy` of the fitter instead, though copying takes longer as the stroke grows.
 
@@ -147,7 +147,7 @@ They all hold for a `WidthFitter` and `fit_with_widths` too, and so do these.
 - A few curves are enough, and they settle while the stroke goes on.
 - Curves meet without a kink, except at corners, and within 0.8 tolerances of their shared sample.
 - Between two samples, a curve strays from the straight line that joins them by no more than the tolerance plus a quarter of their distance. A straight run stays within two tolerances of its steps, so it neither swings out nor runs on past where the pen turned back.
-- Where the pen turns gently, and only jitters within a tolerance of where it pauses, the line has no spike, hook or loop. Away from corners, it turns by under 90 degrees, measured two tolerances to each side, however far apart the samples are.
+- Where the pen turns gently, and only jitters within a tolerance of where it pauses, the line has no spike, hook or loop. Away from corners, it turns by under 90 degrees, measured two tolerances to each side, however far apart the samples are. NOTES.md asks about a rare case at the edge of this.
 - Those hold with widths too. A piece that isn't a spot has a direction at each smooth join, and across a blot, the line leaves in the direction that it arrived.
 - From one sample to the next, the width stays between their two widths, give or take the width tolerance.
 - A stroke has the same corners with widths as without. If its width never changes, it has the same curves and ranges too.

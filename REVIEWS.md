@@ -1,4 +1,5 @@
 # Reviews
+Each describes the package as it was at its commit. The bugs and hooks below have since been fixed.
 
 ## 2027-01-07, at d59138d
 I drove the package from a throwaway caller, and checked its answers with geometry of my own.

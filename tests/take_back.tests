@@ -41,6 +41,11 @@ test "a flick is taken back, and the line goes on" {
   expect outline(fitter.pieces()) == [(0, 150, false)]
 }
 
+test "a flick of three samples stays, since its corner has settled the line before it" {
+  var fitter = drawn(line_to(100) + [point(101.0, 3.0), point(101.0, 7.0), point(101.0, 12.0)])
+  expect fitter.take_back(3) == 0 and outline(fitter.settled) == [(0, 100, true)]
+}
+
 test "taking back twice after a corner shortens the last piece" {
   var fitter = drawn(elbow())
   expect fitter.take_back(4) == 4
