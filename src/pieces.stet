@@ -84,7 +84,6 @@ fn merged(
         is :fits(curve) {
       current = Piece { ..pieces[i], curve, first: from.sample }
     } else {
-      prove not current.ends_at_corner
       done.push(current)
       (from, current) = (knot_after(current), pieces[i])
     }

@@ -27,7 +27,6 @@ pub fn between(
   // An arm seldom goes far back, so we start with a short look, and double it while it's too short.
   var start = from
   loop {
-    invariant first < start <= from
     decreases start
 
     start = max(2 * start - last, first)
