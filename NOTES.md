@@ -1,14 +1,11 @@
 # Notes
 
-## Open questions
-- Is it still a hook (rule 6) if the pen makes pauses only a tolerance or two apart, and flickers by a whole tolerance each way in them? The samples can't tell that from a small, sharp turn, so the line follows them. About 1 in 5,000 gentle whole-pixel strokes with such a flicker then turn by 90 to 104 degrees. At a tolerance of 1, one is (-1, 1), (0, 1), (0, 2), (0, 2), (1, 0), (2, 1), (1, 0), (1, 1), (1, 1), (1, 2), (1, 3). Letting a join move more than 0.8 tolerances off its sample might smooth some of them.
-
 ## Rules that must always hold
 1. Every sample lies within the tolerance of the curve that replaces it.
 2. The sample ranges cover my stroke in order, and share only their endpoints.
 3. A clearly sharp turn gets its corner. A corner that was detected is never smoothed over: one curve ends exactly on it, and the next begins there.
 4. A settled piece never changes, in shape or in width, whether I add samples or take them back.
-5. The line has no gaps, and no kinks except at corners. A piece that isn't a spot has a direction at each smooth join. At the limits of F64 a join may kink too: where the tolerance is under about 1e-12 of the coordinates, or distances are above about 1e150 or below about 1e-150.
+5. The line has no gaps, and no kinks except at corners. A piece that isn't a spot has a direction at each smooth join.
 6. A curve doesn't swing out to where my pen never went, and has no spike, hook or loop where my pen turned gently or only paused. A stroke that I drew straight stays straight, and doesn't run on past where my pen turned back. README.md gives the limits.
 7. A sample that's refused leaves my stroke as it was.
 8. The line starts and ends exactly where my stroke does, and meets my samples in the order that I drew them.
@@ -21,46 +18,45 @@
 15. A sample that I took back leaves no trace in the line.
 16. The number that I'm told is exactly how many samples went.
 
-Curves may change from one version to the next wherever they break one of these.
+The last rule on this page says where these give way at the limits of F64. Curves may change from one version to the next wherever they break one of these.
 
 ## Other rules
-- A corner is a turn of 60 degrees or more, measured four tolerances to each side. The caller can change both numbers. A turn that only just qualifies may be missed, by the margin in README.md.
-- Everything up to a corner settles once the corner is found, and a piece of a smooth run settles once later pieces follow it.
-- Where the pen retraced its own line, the curve goes back too (rule 8), though that takes more curves than drawing the line once.
+
+### Pieces
 - An empty stroke has no pieces. A single sample is one piece, a dot whose range is 0 to 0. Every other piece spans at least two samples.
-- Repeated points are kept, and each has its own index, but they don't get a curve of their own unless they're the whole stroke or their widths need one.
-- A step back along the line may be smoothed away as jitter, but only if one point of the curve is within the tolerance of both its ends.
-- Where the pen keeps slipping back by two or three tolerances, avoiding hooks can take twice as many curves as following it loosely would.
-- At a smooth join, the curves may meet up to 0.8 tolerances off their shared sample, to shed its noise.
+- A fitter keeps any number of samples. Repeated points each have their own index, but they don't get a curve of their own unless they're the whole stroke or their widths need one.
+- Where the pen went back along its own line, the curve goes back too (rule 8). A step back is only smoothed away as jitter if one point of the curve is within the tolerance of both its ends. Going back takes more curves, and where the pen keeps slipping back by two or three tolerances, avoiding hooks can double them.
 - A stroke that returns to its start isn't treated as closed, so its ends are neither a corner nor a smooth join.
-- A round bend whose radius is less than about the corner reach counts as a corner. A turn that's within the reach of either end of the stroke, or of the previous corner, doesn't. Nor does a sample on the way into such a turn at an end, though its own arms may turn.
-- A corner that has only shown in the tail isn't yet detected (rule 3), so on a shaky stroke, later points can now and then move it to a nearby sample. It settles once the pen has gone three to six reaches past it, or three samples if those are further. On a shaky stroke, it may take a third as long again.
-- A smooth run keeps at least its last two pieces provisional, so a straight line or a resting pen settles nothing until it's followed by more, and each `tail()` takes longer as it grows. After a long unsettled run, settling can lag by a quarter of that run's samples.
-- A smooth run stays provisional within about four reaches of the pen, even with corners off. So a scribble that stays in a spot smaller than the reach settles nothing.
-- Where the pen dithers on a corner by more than the tolerance, the corner may be missed.
-- A Fitter keeps all of its samples, and there's no limit on their number.
-- Any finite numbers are accepted, even at the limits of F64.
-- If the tolerance is under about 1e-12 of the coordinates, rounding a control point can leave a kink at a join: half a degree at 1e-13, and some ten degrees at 4e-15.
-- If the tolerance is lost in the coordinates' rounding (under about 4e-15 of them), each step from one point to another gets its own curve.
-- A straight run may stray by more than two tolerances there too, or along a step of over 1e8 tolerances. Keeping it closer would leave a kink (rule 5).
-- Distances above about 1e150 or below about 1e-150 can't be squared. Rules 1 to 4 and 7 to 16 still hold there, except that corners may be missed, joins may kink, and there may be a curve for each sample.
+
+### Corners
+- A round bend whose radius is less than about the corner reach counts as a corner. In whole pixels, so do some that are much wider. At a tolerance of 1, where the reach is 4, 86% of whole-pixel circles with a radius of 5 get a corner, 18% at 6, 1% at 7, and none at 8.
+- A turn that's within the reach of the previous corner doesn't count. Nor does a sample on the way into a turn that's within the reach of either end of the stroke, though its own arms may turn.
+
+### Settling
+- A corner is detected (rule 3), and everything up to it settles, once the pen has gone three to six reaches past it, or three samples if those are further. On a shaky stroke, it may take a third as long again. Until then it only shows in the tail, and on a shaky stroke, later points can now and then move it to a nearby sample.
+- A smooth run settles as it goes, but keeps provisional at least its last two pieces, and all that's within about four reaches of the pen, even with corners off. So a scribble in a spot smaller than the reach settles nothing. After a long unsettled run, settling can lag by a quarter of that run's samples.
+- Pieces that only the width needs settle like any others. So a straight line settles if its width keeps changing, but a blot waits until the pen has moved on.
 
 ### Widths
 - A stroke has a width on every sample or on none.
-- A width is finite and at least 0. A bad one is refused with its sample's index, unless the point is bad too, and then the point is reported.
-- The width tolerance is finite and above 0, and defaults to the tolerance.
-- At every join, the width is exactly the shared sample's, so a join keeps that sample's noise.
+- The width at a join keeps the noise of the shared sample, and its slope may change there.
 - A piece's four width values are never negative, so a width that dips close to 0 may take an extra piece.
-- A join that only the width needs is smooth, though the width's slope may change at any join.
-- A pen that presses without moving leaves a blot, which is kept. Unless it's at a corner, the line leaves the spot in the direction that it arrived.
-- Noise of up to half the width tolerance is smoothed away. A stroke whose width never changes gets exactly the curves and ranges that it would without widths.
-- Pieces that only the width needs settle like any others. So a straight line settles if its width keeps changing, but a blot waits until the pen has moved on.
-- If either tolerance is lost in the rounding of its numbers, a width that changes may take a piece for each sample.
-- The time taken grows in proportion to the samples, with widths or without.
 
 ### Taking back
-- The latest samples go first, each with its width. Repeated points count one each, and a refused sample doesn't count.
-- Taking back never withdraws a settled piece. So a sample whose `add` settled one stays, and so do all before it (rules 4 and 15). Every later one can go, in one call or in several.
-- Asking for 0 changes nothing, and asking for more than can go isn't an error. A negative count is the caller's bug, and panics.
-- The next sample gets the first index that was freed.
-- It takes about as long on a page of handwriting as on one word.
+- Repeated points count one each, and a refused sample doesn't count. The next sample gets the first index that was freed.
+- Samples can go in one call or in several. Asking for 0 changes nothing. A negative count is the caller's bug, and panics.
+
+### Bad input
+- The two tolerances and the corner reach are finite and above 0, and the corner angle is above 0 and at most 180. Where several are bad, the first of these is reported: the tolerance, the corner angle, the corner reach, the width tolerance.
+- A bad point or width is refused with its sample's index. If both are bad, the point is reported.
+
+### The limits of F64
+- Any finite numbers are accepted, and every rule holds for them, except as this table says.
+
+| Where | What gives way |
+|-|-|
+| A step is over 1e8 tolerances long. | A straight run may stray by more than two tolerances (rule 6), since keeping it closer would leave a kink. |
+| The tolerance is under about 1e-12 of the coordinates. | A join may kink (rule 5), by half a degree at 1e-13, and some ten degrees at 4e-15. |
+| The tolerance is lost in the coordinates' rounding, at under about 4e-15 of them. | Each step from one point to another gets its own curve, and a straight run may stray as above. |
+| Either tolerance is lost in the rounding of its numbers. | A width that changes may take a piece for each sample. |
+| Distances are above about 1e150 or below about 1e-150, and can't be squared. | Corners may be missed (rule 3), rules 5 and 6 may not hold, and there may be a curve for each sample. |

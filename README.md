@@ -41,6 +41,8 @@ A `Piece` has a `curve`, the indexes of its `first` and `last` samples (inclusiv
 
 **Between samples,** the line has to guess where the pen went. If the samples from one end or corner to the next all lie within the tolerance of some straight line, it stays within two tolerances of the straight steps that join them. Elsewhere it may leave a step by the tolerance plus a quarter of the step's length, so that quick round strokes stay round.
 
+**Pauses** leave no hook in the line, with one limit. Where pauses are only a tolerance or two apart, and the pen flickers by a whole tolerance in them, the samples can't tell that from a small, sharp turn. The line may follow them.
+
 **A corner** is a turn of at least 60 degrees, measured 4 tolerances to each side, which is its reach. Wherever the stroke turns by 8 degrees more than that angle, there's a corner within a reach. A turn that's inside this margin may be missed, and so may one that the pen dithers on by more than the tolerance. One that's within a reach of either end of the stroke doesn't count. To change the angle or the reach, pass `Fitter.new` or `fit` a last argument such as `strokefit.Options { corner_angle: 40.0, corner_reach: 6.0 }`. With `corner_angle: none`, the whole stroke is smooth.
 
 **Speed.** A typical stroke takes about 3 µs a sample, so a million samples take about 3 seconds. `tail()` refits all the unsettled samples, which took 0.3 ms for 200 or so. A straight line or a resting pen doesn't settle, so there each call takes longer than the last.
@@ -144,13 +146,13 @@ They all hold for a `WidthFitter` and `fit_with_widths` too, and so do these.
 
 ## What's only tested
 - Sharp turns are found, even on a shaky stroke or just over a reach apart, and jitter and wide bends aren't mistaken for them. The stroke turns by at least the corner angle at each marked corner.
-- A few curves are enough, and they settle while the stroke goes on.
+- A few curves are enough, and they settle while the stroke goes on. The time taken grows in proportion to the samples, with widths or without.
 - Curves meet without a kink, except at corners, and within 0.8 tolerances of their shared sample.
 - Between two samples, a curve strays from the straight line that joins them by no more than the tolerance plus a quarter of their distance. A straight run stays within two tolerances of its steps, so it neither swings out nor runs on past where the pen turned back.
-- Where the pen turns gently, and only jitters within a tolerance of where it pauses, the line has no spike, hook or loop. Away from corners, it turns by under 90 degrees, measured two tolerances to each side, however far apart the samples are. NOTES.md asks about a rare case at the edge of this.
-- Those hold with widths too. A piece that isn't a spot has a direction at each smooth join, and across a blot, the line leaves in the direction that it arrived.
+- Where the pen turns gently, and only jitters within a tolerance of where it pauses, the line has no spike, hook or loop. Away from corners, it turns by under 90 degrees, measured two tolerances to each side, however far apart the samples are. The exception is close pauses, as described above.
+- Those hold with widths too. A piece that isn't a spot has a direction at each smooth join, and across a blot that isn't at a corner, the line leaves in the direction that it arrived.
 - From one sample to the next, the width stays between their two widths, give or take the width tolerance.
 - A stroke has the same corners with widths as without. If its width never changes, it has the same curves and ranges too.
-- Noise in the widths is smoothed away, and pieces that only the width needs are few, and settle while the stroke goes on.
+- Noise of up to half the width tolerance is smoothed away, and pieces that only the width needs are few, and settle while the stroke goes on.
 
 NOTES.md says which of these give way at the limits of F64. tests/rules.tests and tests/width_rules.tests check generated strokes against the rules, using geometry of their own. test/large.stet runs strokes of 200,000 samples, and test/take_back.stet times taking back.
