@@ -1,4 +1,4 @@
-import vectors { vec2 }
+import ../tests/strokes { cubic, on_axis }
 import ./knots
 
 fn is_refused(curve: Cubic, samples: [Point]) -> Bool {
@@ -7,23 +7,16 @@ fn is_refused(curve: Cubic, samples: [Point]) -> Bool {
   has_hook(curve, trail, 0, last, 1.0)
 }
 
-fn on_axis(xs: [F64]) -> List<Point> { xs.map(x => vec2(x, 0.0)) }
-
-fn cubic(xs: [F64; 4]) -> Cubic {
-  points = on_axis(xs)
-  Cubic { start: points[0], control1: points[1], control2: points[2], end: points[3] }
-}
-
 test "a curve may only double back where the pen did" {
   // This runs on to 31.6, and comes back to 28.
-  overshoot = cubic([0.0, 20.0, 40.0, 28.0])
+  overshoot = cubic(on_axis([0.0, 20.0, 40.0, 28.0]))
   expect is_refused(overshoot, on_axis([0.0, 15.0, 28.0]))
   expect not is_refused(overshoot, on_axis([0.0, 15.0, 31.6, 28.0]))
-  expect not is_refused(cubic([0.0, 9.0, 19.0, 28.0]), on_axis([0.0, 15.0, 28.0]))
+  expect not is_refused(cubic(on_axis([0.0, 9.0, 19.0, 28.0])), on_axis([0.0, 15.0, 28.0]))
 }
 
 test "in a pause, a curve keeps to the trail" {
   pause = on_axis([0.0, 0.7, -0.7, 0.0])
-  expect not is_refused(cubic([0.0, 0.5, 0.5, 0.0]), pause)
-  expect is_refused(cubic([0.0, 0.6, 0.6, 0.0]), pause)
+  expect not is_refused(cubic(on_axis([0.0, 0.5, 0.5, 0.0])), pause)
+  expect is_refused(cubic(on_axis([0.0, 0.6, 0.6, 0.0])), pause)
 }

@@ -2,7 +2,7 @@
 
 import strokefit { Cubic, Options, Piece, Point, WidthCurve, WidthPiece, fit, fit_with_widths }
 import ./rules
-import ./strokes { Pressure, jittered, point, polyline, pressed, waves, with_pauses }
+import ./strokes { Pressure, at_cells, jittered, point, polyline, pressed, waves, with_pauses }
 import ./width_rules { paired, values }
 
 fn is_finite(piece: Piece) -> Bool {
@@ -72,17 +72,21 @@ test "each pair of samples gets its own curve only if the tolerance is lost in r
 
 test "a repeated sample leaves no kink, though the tolerance is lost in rounding" {
   cells = [(10, 14), (10, 10), (10, 10), (11, 14), (10, 15)]
-  samples = cells.map(((x, y)) => point(F64(x), F64(y)))
+  samples = at_cells(cells)
   rules.expect_clean_joins(samples, fit(samples, 1e-30, Options { corner_angle: none }), 1e-30)
 }
 
 type Cell = Int where 10 <= it <= 13
 
+fn paused_at(cells: [(Cell, Cell)], seed: Int) -> List<Point> {
+  with_pauses(at_cells(cells.map(((x, y)) => (Int(x), Int(y)))), seed)
+}
+
 test "repeats never get a curve of their own, so every join is smooth at any tolerance" (
   cells: List<(Cell, Cell)>,
   seed: u8,
 ) {
-  samples = with_pauses(cells.map(((x, y)) => point(F64(x), F64(y))), seed)
+  samples = paused_at(cells, seed)
   tolerance = each(0.01, 1e-9, 1e-14, 1e-30, 5e-324)
   pieces = fit(samples, tolerance, each(Options {}, Options { corner_angle: none }))
   rules.expect_covered(samples, pieces)
@@ -155,7 +159,7 @@ test "blots leave every join smooth at any tolerance" (
   pressure: Pressure,
   seed: u8,
 ) {
-  points = with_pauses(cells.map(((x, y)) => point(F64(x), F64(y))), seed)
+  points = paused_at(cells, seed)
   widths = pressed(points.size, pressure, seed)
   tolerance = each(0.01, 1e-6, 1e-30, 5e-324)
   options = each(Options {}, Options { corner_angle: none })

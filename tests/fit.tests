@@ -1,6 +1,9 @@
 import strokefit { Options, Problem, fit }
 import ./rules { corners_of }
-import ./strokes { Gestures, Jitter, circle, jittered, point, polyline, scribble, traced, waves }
+import ./strokes {
+  Gestures, Jitter, at_cells, circle, in_whole_pixels, jittered, point, polyline, scribble, traced,
+  waves,
+}
 
 const no_corners = Options { corner_angle: none }
 
@@ -10,7 +13,7 @@ test "any scribble keeps the rules" (gestures: Gestures, jitter: Jitter, seed: u
 }
 
 test "points in no order at all keep the rules" (cells: List<(i8, i8)>) {
-  samples = cells.map(((x, y)) => point(F64(x), F64(y)))
+  samples = at_cells(cells.map(((x, y)) => (Int(x), Int(y))))
   tolerance = each(0.01, 1.0, 15.0, 40.0)
   rules.expect_all(samples, fit(samples, tolerance, each(Options {}, no_corners)), tolerance)
 }
@@ -102,7 +105,7 @@ test "bad options are refused" {
 }
 
 test "the steps of a traced bitmap aren't corners" {
-  samples = circle(500, 60.0).map(sample => point(sample.x.round(), sample.y.round()))
+  samples = in_whole_pixels(circle(500, 60.0))
   pieces = fit(samples, 1.0)
   rules.expect_all(samples, pieces, 1.0)
   expect corners_of(pieces).is_empty() and pieces.size <= 6

@@ -1,6 +1,6 @@
 import strokefit { Fitter, Options, Piece, fit }
 import ./rules
-import ./strokes { Gestures, Jitter, jittered, point, polyline, scribble, waves }
+import ./strokes { Gestures, Jitter, elbow, jittered, point, polyline, scribble, waves }
 
 test "after every point, the stroke is covered and what had settled is unchanged" (
   gestures: Gestures,
@@ -24,7 +24,7 @@ test "after every point, the stroke is covered and what had settled is unchanged
 }
 
 test "a corner shows in the tail first, and soon settles what came before it" {
-  samples = polyline([point(0.0, 0.0), point(50.0, 0.0), point(50.0, 50.0)], 50)
+  samples = elbow()
   var fitter = Fitter.new(1.0)
   for sample in samples[..=54] { _ = fitter.add(sample) }
   expect fitter.settled.is_empty()

@@ -1,15 +1,9 @@
 // A curve meets its samples in the order that they were drawn, and stays near the path between
 // them.
 
-import strokefit { Cubic, Options, Point, fit }
+import strokefit { Options, fit }
 import ./rules { follows }
-import ./strokes { Gesture, circle, jittered, point, polyline, scribble }
-
-fn on_axis(xs: [F64]) -> List<Point> { xs.map(x => point(x, 0.0)) }
-
-fn cubic(points: [Point]) -> Cubic {
-  Cubic { start: points[0], control1: points[1], control2: points[2], end: points[3] }
-}
+import ./strokes { Gesture, at_cells, circle, cubic, jittered, on_axis, point, polyline, scribble }
 
 const straight = cubic(on_axis([0.0, 30.0, 60.0, 90.0]))
 
@@ -82,6 +76,6 @@ test "jitter that steps backward doesn't split a slow line or a resting pen" (se
 
 test "a sample may be exactly one tolerance from the end of its curve" {
   cells = [(0, 3), (2, 0), (0, 0), (2, 0), (1, 0), (2, 0), (0, 1), (2, 0), (0, 2)]
-  samples = cells.map(((x, y)) => point(F64(x), F64(y)))
+  samples = at_cells(cells)
   rules.expect_all(samples, fit(samples, 1.0), 1.0)
 }

@@ -15,7 +15,7 @@ fn expect_no_spikes(samples: [Point]) {
 
 test "a quick stroke with a slight bend doesn't double back" {
   cells = [(0, 0), (41, 0), (62, 14), (98, 13), (113, 13)]
-  expect_no_spikes(cells.map(((x, y)) => point(F64(x), F64(y))))
+  expect_no_spikes(at_cells(cells))
 }
 
 test "two samples that are close together are joined by a plain line" {

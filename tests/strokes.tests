@@ -1,12 +1,26 @@
-// Strokes for the tests to fit.
+// Strokes for the tests to fit, and curves for them to check.
 
 import math { tau }
 import random
-import strokefit { Point }
+import strokefit { Cubic, Point }
 
 pub fn point(x: F64, y: F64) -> Point { Point { x, y } }
 
 pub fn at_cells(cells: [(Int, Int)]) -> List<Point> { cells.map(((x, y)) => point(F64(x), F64(y))) }
+
+pub fn on_axis(xs: [F64]) -> List<Point> { xs.map(x => point(x, 0.0)) }
+
+pub fn cubic(points: [Point]) -> Cubic {
+  require points.size == 4
+
+  Cubic { start: points[0], control1: points[1], control2: points[2], end: points[3] }
+}
+
+// Sample i is at (i, 0).
+pub fn line_to(last: Size) -> List<Point> { List.filled_by(last + 1, i => point(F64(i), 0.0)) }
+
+// Goes from the origin to (50, 0), which is sample 50, and then to (50, 50).
+pub fn elbow() -> List<Point> { polyline(at_cells([(0, 0), (50, 0), (50, 50)]), 50) }
 
 // Samples a shape as its parameter goes from 0 to 1.
 pub fn traced(count: Size, shape: fn(F64) -> Point) -> List<Point> {

@@ -5,19 +5,13 @@ import random
 import strokefit {
   Fitter, Options, Piece, Point, WidthFitter, WidthPiece, WidthSample, fit, fit_with_widths,
 }
-import ./strokes { Gestures, Jitter, Pressure, point, polyline, pressed, scribble }
+import ./strokes { Gestures, Jitter, Pressure, elbow, line_to, point, pressed, scribble }
 import ./width_rules { paired, plain }
 
 fn drawn(samples: [Point], options: Options = Options {}) -> Fitter {
   var fitter = Fitter.new(0.5, options)
   for sample in samples { _ = fitter.add(sample) }
   fitter
-}
-
-fn line_to(last: Size) -> List<Point> { List.filled_by(last + 1, i => point(F64(i), 0.0)) }
-
-fn elbow() -> List<Point> {
-  polyline([point(0.0, 0.0), point(50.0, 0.0), point(50.0, 50.0)], 50)
 }
 
 fn outline(pieces: [Piece]) -> List<(Size, Size, Bool)> {

@@ -1,8 +1,8 @@
 // The rules for widths in NOTES.md, checked the slow and plain way, as rules.tests does the others.
 
-import strokefit { Cubic, Options, Piece, Point, WidthPiece, WidthSample }
+import strokefit { Options, Piece, Point, WidthPiece, WidthSample }
 import ./rules { Stretch }
-import ./strokes { point }
+import ./strokes { cubic, on_axis, point }
 
 pub fn paired(points: [Point], widths: [F64]) -> List<WidthSample> {
   List.filled_by(points.size, i => WidthSample { point: points[i], width: widths[i] })
@@ -27,14 +27,7 @@ pub fn values(piece: WidthPiece) -> [F64; 4] {
 // Returns the stretches where the width is between `a` and `b`, give or take the tolerance. It lays
 // the width out as a curve along the x axis.
 fn stretches_between(piece: WidthPiece, a: F64, b: F64, tolerance: F64) -> List<Stretch> {
-  on_axis = values(piece).map(value => point(value, 0.0))
-  laid_out = Cubic {
-    start: on_axis[0],
-    control1: on_axis[1],
-    control2: on_axis[2],
-    end: on_axis[3],
-  }
-
+  laid_out = cubic(on_axis(values(piece)))
   rules.stretches_near(laid_out, point(a, 0.0), point(b, 0.0), tolerance)
 }
 

@@ -7,8 +7,8 @@ import strokefit {
 }
 import ./rules { corners_of }
 import ./strokes {
-  Gestures, Jitter, Pressure, circle, jittered, point, polyline, pressed, scribble, waves,
-  with_pauses,
+  Gestures, Jitter, Pressure, at_cells, circle, elbow, jittered, line_to, point, pressed, scribble,
+  waves, with_pauses,
 }
 import ./width_rules { paired, plain, values }
 
@@ -28,14 +28,12 @@ fn settled_before_the_last(points: [Point], widths: [F64]) -> List<WidthPiece> {
   fitter.settled
 }
 
-fn line_to(last: Size) -> List<Point> { List.filled_by(last + 1, i => point(F64(i), 0.0)) }
-
 fn by_index(last: Size, width_of: fn(F64) -> F64) -> List<F64> {
   List.filled_by(last + 1, i => width_of(F64(i)))
 }
 
 // Returns the line's point and width at many places along it.
-fn traced(pieces: [WidthPiece]) -> List<WidthSample> {
+fn places_along(pieces: [WidthPiece]) -> List<WidthSample> {
   pieces.flat_map(piece => List.filled_by(1001, i => {
     WidthSample { point: piece.curve.at(F64(i) / 1000.0), width: piece.width.at(F64(i) / 1000.0) }
   }))
@@ -45,7 +43,8 @@ test "a width that rises evenly is one piece" {
   [piece] = checked(line_to(100), by_index(100, i => 2.0 + 0.08 * i)) else panic("expected one")
   expect piece.first == 0 and piece.last == 100
   expect piece.width.at(0.0) == 2.0 and piece.width.at(1.0) == 10.0
-  middle = traced([piece]).first_where(place => place.point.x >= 50.0) else panic("it's too short")
+  middle =
+    places_along([piece]).first_where(place => place.point.x >= 50.0) else panic("it's too short")
   expect middle.width.is_near(6.0, 0.4)
 }
 
@@ -54,14 +53,14 @@ test "a stroke that tapers in and out keeps its body" {
   pieces = checked(line_to(200), widths)
   expect pieces.size <= 8 and corners_of(plain(pieces)).is_empty()
   expect pieces[0].width.at(0.0) == 0.0 and pieces[pieces.size - 1].width.at(1.0) == 0.0
-  expect traced(pieces).all(place => 0.0 <= place.width <= 10.25)
+  expect places_along(pieces).all(place => 0.0 <= place.width <= 10.25)
 
   samples = paired(line_to(200), widths)
   expect fit_with_widths(samples, 0.5) == fit_with_widths(samples, 0.5, 0.5)
 }
 
 test "a corner has exactly its sample's width" {
-  points = polyline([point(0.0, 0.0), point(50.0, 0.0), point(50.0, 50.0)], 50)
+  points = elbow()
   widths = by_index(100, i => 7.0 - (i - 50.0).abs() / 10.0)
   [before, after] = checked(points, widths) else panic("expected two pieces")
   expect (before.first, before.last, before.ends_at_corner) == (0, 50, true)
@@ -74,7 +73,7 @@ test "a pen that presses without moving leaves a blot" {
   points = line_to(50) + List.filled(8, point(50.0, 0.0)) + line_to(100)[51..]
   blot = [4.0, 6.0, 8.0, 10.0, 8.0, 6.0, 4.0, 2.0]
   pieces = checked(points, List.filled(51, 2.0) + blot + List.filled(50, 2.0))
-  places = traced(pieces)
+  places = places_along(pieces)
   expect places.any(place => place.width >= 9.75 and (place.point - points[50]).length() <= 0.5)
   expect places.all(place => 48.0 <= place.point.x <= 52.0 or place.width.is_near(2.0, 0.25))
   expect corners_of(plain(pieces)).is_empty()
@@ -82,7 +81,7 @@ test "a pen that presses without moving leaves a blot" {
 
 test "a tap swells and fades, one sample is a dot, and none give no pieces" {
   spot = point(5.0, 5.0)
-  places = traced(checked([spot; 3], [1.0, 6.0, 0.0]))
+  places = places_along(checked([spot; 3], [1.0, 6.0, 0.0]))
   expect places[0] == WidthSample { point: spot, width: 1.0 }
   expect places[places.size - 1] == WidthSample { point: spot, width: 0.0 }
   expect 5.75 <= (places.map(place => place.width).max() else 0.0) <= 6.25
@@ -94,7 +93,7 @@ test "a tap swells and fades, one sample is a dot, and none give no pieces" {
 
 test "a step in the width doesn't ring, and noise is smoothed away" {
   pieces = checked(line_to(100), by_index(100, i => if i <= 50.0 { 1.0 } else { 9.0 }))
-  expect traced(pieces).all(place => 0.75 <= place.width <= 9.25)
+  expect places_along(pieces).all(place => 0.75 <= place.width <= 9.25)
   expect corners_of(plain(pieces)).is_empty()
   expect checked(line_to(100), List.filled_by(101, i => [4.9, 5.1][i % 2])).size == 1
 }
@@ -199,7 +198,7 @@ test "a width that never changes leaves the curves and ranges as they'd be witho
 
 test "samples in no order at all keep the rules" (cells: List<(i8, i8, u8)>, seed: u8) {
   // Each sample is repeated, with its width, up to twice.
-  points = with_pauses(cells.map(((x, y, _)) => point(F64(x), F64(y))), seed)
+  points = with_pauses(at_cells(cells.map(((x, y, _)) => (x, y))), seed)
   widths = with_pauses(cells.map(((_, _, width)) => point(F64(width), 0.0)), seed).map(at => at.x)
   (tolerance, width_tolerance) = (each(0.01, 1.0, 40.0), each(0.01, 20.0))
   options = each(Options {}, Options { corner_angle: none })
