@@ -1,6 +1,7 @@
 // Coordinates and tolerances at the edges of what a float can hold.
 
 import strokefit { Cubic, Options, Piece, Point, WidthCurve, WidthPiece, fit, fit_with_widths }
+import ./checked
 import ./rules
 import ./strokes { Pressure, at_cells, jittered, point, polyline, pressed, waves, with_pauses }
 import ./width_rules { paired, values }
@@ -45,8 +46,7 @@ test "the units don't matter" {
 
 test "a stroke that's far from the origin fits as well" {
   samples = waves_then_corner().map(sample => sample + point(1e9, -1e9))
-  pieces = fit(samples, 1.0)
-  rules.expect_all(samples, pieces, 1.0)
+  pieces = checked.fit(samples, 1.0)
   expect pieces.size <= 8
 }
 
@@ -150,8 +150,7 @@ test "the units of the points and of the widths don't matter" {
 test "a stroke with widths that's far from the origin fits as well" {
   points = waves_then_corner().map(sample => sample + point(1e7, -1e7))
   widths = pressed(points.size, each(Pressure.all), 1)
-  pieces = fit_with_widths(paired(points, widths), 1.0, 0.25)
-  width_rules.expect_all(points, widths, pieces, 1.0, 0.25)
+  _ = checked.fit_with_widths(points, widths, 1.0)
 }
 
 test "blots leave every join smooth at any tolerance" (

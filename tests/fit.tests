@@ -1,4 +1,5 @@
 import strokefit { Options, Problem, fit }
+import ./checked
 import ./rules { corners_of }
 import ./strokes {
   Gestures, Jitter, at_cells, circle, in_whole_pixels, jittered, point, polyline, scribble, traced,
@@ -9,13 +10,13 @@ const no_corners = Options { corner_angle: none }
 
 test "any scribble keeps the rules" (gestures: Gestures, jitter: Jitter, seed: u8) {
   samples = scribble(gestures, jitter, seed)
-  rules.expect_all(samples, fit(samples, 1.0, each(Options {}, no_corners)), 1.0)
+  _ = checked.fit(samples, 1.0, each(Options {}, no_corners))
 }
 
 test "points in no order at all keep the rules" (cells: List<(i8, i8)>) {
   samples = at_cells(cells.map(((x, y)) => (Int(x), Int(y))))
   tolerance = each(0.01, 1.0, 15.0, 40.0)
-  rules.expect_all(samples, fit(samples, tolerance, each(Options {}, no_corners)), tolerance)
+  _ = checked.fit(samples, tolerance, each(Options {}, no_corners))
 }
 
 test "an empty stroke has no pieces, and a single point is a dot" {
@@ -50,12 +51,12 @@ test "a point that isn't finite is refused, by its index" {
 
 test "a split where the pen turns straight back is still smooth" {
   samples = [1.0, 0.0, 1.0, 5.0].map(y => point(0.0, y))
-  rules.expect_all(samples, fit(samples, 0.01, no_corners), 0.01)
+  _ = checked.fit(samples, 0.01, no_corners)
 }
 
 test "a repeated sample doesn't hide a kink" {
   samples = [point(0.0, 4.0), point(0.0, 0.0), point(0.0, 0.0), point(1.0, 4.0), point(0.0, 5.0)]
-  rules.expect_all(samples, fit(samples, 0.01, no_corners), 0.01)
+  _ = checked.fit(samples, 0.01, no_corners)
 }
 
 const square = [
@@ -106,8 +107,7 @@ test "bad options are refused" {
 
 test "the steps of a traced bitmap aren't corners" {
   samples = in_whole_pixels(circle(500, 60.0))
-  pieces = fit(samples, 1.0)
-  rules.expect_all(samples, pieces, 1.0)
+  pieces = checked.fit(samples, 1.0)
   expect corners_of(pieces).is_empty() and pieces.size <= 6
 }
 

@@ -2,6 +2,7 @@
 // them.
 
 import strokefit { Options, fit }
+import ./checked
 import ./rules { follows }
 import ./strokes { Gesture, at_cells, circle, cubic, jittered, on_axis, point, polyline, scribble }
 
@@ -38,13 +39,13 @@ test "a pen that goes back over its own line is followed" {
   vertices = on_axis([0.0, 50.0, 50.0 - each(2.5, 3.5, 20.0, 50.0), 90.0])
   samples = jittered(polyline(vertices, each(1, 4, 30)), each(0.0, 0.2), 1)
   options = each(Options {}, Options { corner_angle: none })
-  rules.expect_all(samples, fit(samples, 1.0, options), 1.0)
+  _ = checked.fit(samples, 1.0, options)
 }
 
 test "a pen that goes round the same loop again is followed" {
   lap = circle(30, each(1.9, 6.0, 40.0))
   samples = lap + lap + lap
-  rules.expect_all(samples, fit(samples, 1.0), 1.0)
+  _ = checked.fit(samples, 1.0)
 }
 
 test "any walk to and fro along one line is followed" (steps: List<i8>) {
@@ -54,19 +55,19 @@ test "any walk to and fro along one line is followed" (steps: List<i8>) {
   }
 
   (tolerance, options) = (each(0.7, 9.3), each(Options {}, Options { corner_angle: none }))
-  rules.expect_all(samples, fit(samples, tolerance, options), tolerance)
+  _ = checked.fit(samples, tolerance, options)
 }
 
 test "strokes that were once fitted out of order are followed" {
   stutter = on_axis([0.0, 58.0, 56.0, 58.0])
-  rules.expect_all(stutter, fit(stutter, 0.7), 0.7)
+  _ = checked.fit(stutter, 0.7)
 
   hook = [point(9.0, 0.0), point(0.0, 7.0), point(0.0, 0.0), point(-2.0, 0.0), point(0.0, -14.0)]
-  rules.expect_all(hook, fit(hook, 1.0, Options { corner_angle: none }), 1.0)
+  _ = checked.fit(hook, 1.0, Options { corner_angle: none })
 
   dash = Gesture { turn: 0, curl: 0, pace: :writing, steps: 1 }
   shaky = scribble([dash, Gesture { ..dash, pace: :crawling, steps: 7 }], :wild, 65)
-  rules.expect_all(shaky, fit(shaky, 1.0), 1.0)
+  _ = checked.fit(shaky, 1.0)
 }
 
 test "jitter that steps backward doesn't split a slow line or a resting pen" (seed: u8) {
@@ -77,5 +78,5 @@ test "jitter that steps backward doesn't split a slow line or a resting pen" (se
 test "a sample may be exactly one tolerance from the end of its curve" {
   cells = [(0, 3), (2, 0), (0, 0), (2, 0), (1, 0), (2, 0), (0, 1), (2, 0), (0, 2)]
   samples = at_cells(cells)
-  rules.expect_all(samples, fit(samples, 1.0), 1.0)
+  _ = checked.fit(samples, 1.0)
 }

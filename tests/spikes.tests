@@ -1,15 +1,15 @@
 // Where the pen only turned gently, the line has no spike, hook or loop.
 
-import strokefit { Piece, Point, fit, fit_with_widths }
+import strokefit { Piece, Point, fit }
+import ./checked
 import ./rules
 import ./strokes {
   Pressure, at_cells, flourish, in_whole_pixels, jittered, point, pressed, stroll, with_pauses,
 }
-import ./width_rules { fit_both_ways, paired, plain }
+import ./width_rules { plain }
 
 fn expect_no_spikes(samples: [Point]) {
-  pieces = fit(samples, 1.0)
-  rules.expect_all(samples, pieces, 1.0)
+  pieces = checked.fit(samples, 1.0)
   expect rules.sharpest_turn(pieces, 2.0) < 90.0
 }
 
@@ -42,15 +42,14 @@ test "a pause in a stroke that's straight to half a pixel doesn't leave a hook" 
     [(0, 0), (17, -7), (17, -7), (16, -7), (16, -7), (17, -8), (16, -7), (17, -7), (16, -7)],
   )
 
-  pieces = fit_both_ways(at_cells(cells))
+  pieces = checked.fit(at_cells(cells), 1.0)
   expect rules.corners_of(pieces).is_empty() and rules.sharpest_turn(pieces, 2.0) < 90.0
 }
 
 fn expect_no_spikes_with_widths(seed: Int, jitter: F64, pressure: Pressure) {
   points = jittered(with_pauses(flourish(seed), seed), jitter, seed)
   widths = pressed(points.size, pressure, seed)
-  pieces = fit_with_widths(paired(points, widths), 1.0, 0.25)
-  width_rules.expect_all(points, widths, pieces, 1.0, 0.25)
+  pieces = checked.fit_with_widths(points, widths, 1.0)
   expect rules.sharpest_turn(plain(pieces), 2.0) < 90.0
 }
 
@@ -73,14 +72,8 @@ fn expect_no_hooks(pieces: [Piece]) {
 }
 
 fn expect_no_hooks_either_way(points: [Point], pressure: Pressure, seed: Int) {
-  pieces = fit(points, 1.0)
-  rules.expect_all(points, pieces, 1.0)
-  expect_no_hooks(pieces)
-
-  widths = pressed(points.size, pressure, seed)
-  parts = fit_with_widths(paired(points, widths), 1.0, 0.25)
-  width_rules.expect_all(points, widths, parts, 1.0, 0.25)
-  expect_no_hooks(plain(parts))
+  expect_no_hooks(checked.fit(points, 1.0))
+  expect_no_hooks(plain(checked.fit_with_widths(points, pressed(points.size, pressure, seed), 1.0)))
 }
 
 test "no pause leaves a hook, though the pen shakes by up to a whole tolerance" (
@@ -97,7 +90,7 @@ test "nor does a piece that settles in a pause at the very start" {
   second = [(2, 6), (2, 7), (2, 7), (2, 8), (2, 6), (2, 8), (1, 7), (2, 7), (2, 6), (1, 7)]
   longer = [(2, 6), (3, 7), (3, 7), (2, 8), (2, 6), (3, 7), (1, 7), (2, 7), (2, 7)]
   away = [(-3, 24), (-9, 33), (-9, 32), (-9, 33), (-10, 33), (-22, 52)]
-  expect_no_hooks(fit_both_ways(at_cells(first[..] + step + second + longer + away)))
+  expect_no_hooks(checked.fit(at_cells(first[..] + step + second + longer + away), 1.0))
 }
 
 test "nor does a cut that settles in a pause, just where the line points backward" {

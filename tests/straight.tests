@@ -1,19 +1,20 @@
 // A stroke that was drawn straight stays straight, and stops where the pen turned back.
 
-import strokefit { Options, Point, fit, fit_with_widths }
+import strokefit { Options, Point, fit }
+import ./checked
 import ./rules { strays }
 import ./strokes { Pressure, at_cells, dash, point, pressed }
-import ./width_rules { fit_both_ways, paired, plain }
+import ./width_rules { plain }
 
 test "a wobble at the end of a quick, straight stroke doesn't swing it out" {
   cells = each([(0, 0), (1, 1), (60, 0), (120, 0)], [(0, 1), (49, 23), (122, 55), (122, 56)])
-  pieces = fit_both_ways(at_cells(cells))
+  pieces = checked.fit(at_cells(cells), 1.0)
   expect strays(at_cells(cells), pieces) <= 2.0 and rules.corners_of(pieces).is_empty()
 }
 
 test "nor does it when the stroke goes on round a corner" {
   samples = at_cells([(0, 0), (1, 1), (60, 0), (120, 0), (120, 60), (120, 120)])
-  pieces = fit_both_ways(samples)
+  pieces = checked.fit(samples, 1.0)
   expect strays(samples, pieces) <= 2.0 and rules.corners_of(pieces) == [3]
 }
 
@@ -25,7 +26,7 @@ test "a small recoil doesn't carry the line on past where the pen turned back" {
     ([0, 100, 20], Options { corner_angle: none }),
   )
 
-  line = rules.drawn_line(fit_both_ways(at_cells(xs.map(x => (x, 0))), options))
+  line = rules.drawn_line(checked.fit(at_cells(xs.map(x => (x, 0))), 1.0, options))
   expect line.all(spot => -2.0 <= spot.x <= F64(max(xs[1], xs[2])) + 2.0)
   expect line[line.size - 1] == point(F64(xs[2]), 0.0)
 }
@@ -38,12 +39,8 @@ test "the check tells straight samples from others, whichever way they lie" {
 }
 
 fn expect_kept_straight(samples: [Point], widths: [F64], options: Options) {
-  pieces = fit(samples, 1.0, options)
-  rules.expect_all(samples, pieces, 1.0)
-  rules.expect_straight_runs_kept(samples, pieces, 1.0)
-
-  parts = fit_with_widths(paired(samples, widths), 1.0, 0.25, options)
-  width_rules.expect_all(samples, widths, parts, 1.0, 0.25)
+  rules.expect_straight_runs_kept(samples, checked.fit(samples, 1.0, options), 1.0)
+  parts = checked.fit_with_widths(samples, widths, 1.0, options: options)
   rules.expect_straight_runs_kept(samples, plain(parts), 1.0)
 }
 
@@ -73,7 +70,7 @@ test "a run stays straight though its widths settle it before its corner is foun
 
 test "a quick round stroke stays round" {
   samples = strokes.circle(13, 100.0)[..7]
-  pieces = fit_both_ways(samples)
+  pieces = checked.fit(samples, 1.0)
   expect pieces.size <= 2 and rules.corners_of(pieces).is_empty()
   expect rules.drawn_line(pieces).all(spot => spot.length().is_near(100.0, 1.0))
   expect strays(samples, pieces) > 3.0

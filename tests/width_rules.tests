@@ -1,6 +1,6 @@
 // The rules for widths in NOTES.md, checked the slow and plain way, as rules.tests does the others.
 
-import strokefit { Options, Piece, Point, WidthPiece, WidthSample }
+import strokefit { Piece, Point, WidthPiece, WidthSample }
 import ./rules { Stretch }
 import ./strokes { cubic, on_axis, point }
 
@@ -9,16 +9,6 @@ pub fn paired(points: [Point], widths: [F64]) -> List<WidthSample> {
 }
 
 pub fn plain(pieces: [WidthPiece]) -> List<Piece> { pieces.map(piece => piece.plain()) }
-
-// Fits a stroke at a tolerance of 1, both without widths and with a steady one. It checks that they
-// agree, and keep the rules.
-pub fn fit_both_ways(points: [Point], options: Options = Options {}) -> List<Piece> {
-  pieces = strokefit.fit(points, 1.0, options)
-  rules.expect_all(points, pieces, 1.0)
-  steady = paired(points, List.filled(points.size, 3.0))
-  expect plain(strokefit.fit_with_widths(steady, 1.0, options: options)) == pieces
-  pieces
-}
 
 pub fn values(piece: WidthPiece) -> [F64; 4] {
   [piece.width.start, piece.width.control1, piece.width.control2, piece.width.end]

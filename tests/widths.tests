@@ -5,22 +5,13 @@ import strokefit {
   Options, Piece, Point, Problem, WidthFitter, WidthPiece, WidthProblem, WidthSample, fit,
   fit_with_widths,
 }
+import ./checked
 import ./rules { corners_of }
 import ./strokes {
   Gestures, Jitter, Pressure, at_cells, circle, elbow, jittered, line_to, point, pressed, scribble,
   waves, with_pauses,
 }
 import ./width_rules { paired, plain, values }
-
-// Fits a stroke both live and whole, and checks every rule.
-fn checked(points: [Point], widths: [F64]) -> List<WidthPiece> {
-  var fitter = WidthFitter.new(0.5, 0.25), drawn = List<WidthPiece>()
-  for i, spot in points { drawn.append(fitter.add(spot, widths[i])) }
-  pieces = drawn + fitter.tail()
-  expect pieces == fit_with_widths(paired(points, widths), 0.5, 0.25)
-  width_rules.expect_all(points, widths, pieces, 0.5, 0.25)
-  pieces
-}
 
 fn settled_before_the_last(points: [Point], widths: [F64]) -> List<WidthPiece> {
   var fitter = WidthFitter.new(0.5, 0.25)
@@ -40,7 +31,8 @@ fn places_along(pieces: [WidthPiece]) -> List<WidthSample> {
 }
 
 test "a width that rises evenly is one piece" {
-  [piece] = checked(line_to(100), by_index(100, i => 2.0 + 0.08 * i)) else panic("expected one")
+  widths = by_index(100, i => 2.0 + 0.08 * i)
+  [piece] = checked.fit_with_widths(line_to(100), widths, 0.5) else panic("expected one")
   expect piece.first == 0 and piece.last == 100
   expect piece.width.at(0.0) == 2.0 and piece.width.at(1.0) == 10.0
   middle =
@@ -50,7 +42,7 @@ test "a width that rises evenly is one piece" {
 
 test "a stroke that tapers in and out keeps its body" {
   widths = by_index(200, i => min(min(i, 200.0 - i), 20.0) / 2.0)
-  pieces = checked(line_to(200), widths)
+  pieces = checked.fit_with_widths(line_to(200), widths, 0.5)
   expect pieces.size <= 8 and corners_of(plain(pieces)).is_empty()
   expect pieces[0].width.at(0.0) == 0.0 and pieces[pieces.size - 1].width.at(1.0) == 0.0
   expect places_along(pieces).all(place => 0.0 <= place.width <= 10.25)
@@ -62,7 +54,7 @@ test "a stroke that tapers in and out keeps its body" {
 test "a corner has exactly its sample's width" {
   points = elbow()
   widths = by_index(100, i => 7.0 - (i - 50.0).abs() / 10.0)
-  [before, after] = checked(points, widths) else panic("expected two pieces")
+  [before, after] = checked.fit_with_widths(points, widths, 0.5) else panic("expected two pieces")
   expect (before.first, before.last, before.ends_at_corner) == (0, 50, true)
   expect (after.first, after.last, after.ends_at_corner) == (50, 100, false)
   expect before.width.at(1.0) == 7.0 and after.width.at(0.0) == 7.0
@@ -72,7 +64,8 @@ test "a corner has exactly its sample's width" {
 test "a pen that presses without moving leaves a blot" {
   points = line_to(50) + List.filled(8, point(50.0, 0.0)) + line_to(100)[51..]
   blot = [4.0, 6.0, 8.0, 10.0, 8.0, 6.0, 4.0, 2.0]
-  pieces = checked(points, List.filled(51, 2.0) + blot + List.filled(50, 2.0))
+  widths = List.filled(51, 2.0) + blot + List.filled(50, 2.0)
+  pieces = checked.fit_with_widths(points, widths, 0.5)
   places = places_along(pieces)
   expect places.any(place => place.width >= 9.75 and (place.point - points[50]).length() <= 0.5)
   expect places.all(place => 48.0 <= place.point.x <= 52.0 or place.width.is_near(2.0, 0.25))
@@ -81,29 +74,32 @@ test "a pen that presses without moving leaves a blot" {
 
 test "a tap swells and fades, one sample is a dot, and none give no pieces" {
   spot = point(5.0, 5.0)
-  places = places_along(checked([spot; 3], [1.0, 6.0, 0.0]))
+  places = places_along(checked.fit_with_widths([spot; 3], [1.0, 6.0, 0.0], 0.5))
   expect places[0] == WidthSample { point: spot, width: 1.0 }
   expect places[places.size - 1] == WidthSample { point: spot, width: 0.0 }
   expect 5.75 <= (places.map(place => place.width).max() else 0.0) <= 6.25
 
-  [dot] = checked([spot], [3.0]) else panic("expected one piece")
+  [dot] = checked.fit_with_widths([spot], [3.0], 0.5) else panic("expected one piece")
   expect values(dot) == [3.0; 4] and [dot.plain()] == fit([spot], 0.5)
-  expect checked([], []).is_empty()
+  expect checked.fit_with_widths([], [], 0.5).is_empty()
 }
 
 test "a step in the width doesn't ring, and noise is smoothed away" {
-  pieces = checked(line_to(100), by_index(100, i => if i <= 50.0 { 1.0 } else { 9.0 }))
+  step = by_index(100, i => if i <= 50.0 { 1.0 } else { 9.0 })
+  pieces = checked.fit_with_widths(line_to(100), step, 0.5)
   expect places_along(pieces).all(place => 0.75 <= place.width <= 9.25)
   expect corners_of(plain(pieces)).is_empty()
-  expect checked(line_to(100), List.filled_by(101, i => [4.9, 5.1][i % 2])).size == 1
+
+  flicker = List.filled_by(101, i => [4.9, 5.1][i % 2])
+  expect checked.fit_with_widths(line_to(100), flicker, 0.5).size == 1
 }
 
 test "pieces that only the width needs settle as the stroke goes on" {
   (points, widths) = (line_to(2000), by_index(2000, i => 5.0 + 3.0 * (i / 16.0).sin()))
-  expect checked(points, widths).size <= 100
+  expect checked.fit_with_widths(points, widths, 0.5).size <= 100
   expect settled_before_the_last(points, widths).last() is some(piece) and piece.last >= 1500
 
-  steady = checked(points, List.filled(2001, 5.0))
+  steady = checked.fit_with_widths(points, List.filled(2001, 5.0), 0.5)
   expect steady.size == 1 and plain(steady) == fit(points, 0.5)
 }
 
@@ -117,7 +113,7 @@ test "the line leaves a blot as it arrived, wherever the blot falls among the se
   (arc, at) = (circle(200, 60.0), each(40..70))
   points = arc[..at] + List.filled(12, arc[at]) + arc[at..100]
   widths = List.filled(at, 2.0) + pressed(12, :erratic, at) + List.filled(100 - at, 2.0)
-  expect checked(points, widths).any(width_rules.is_spot)
+  expect checked.fit_with_widths(points, widths, 0.5).any(width_rules.is_spot)
 }
 
 test "after every sample, the stroke is covered and what had settled is unchanged" (
@@ -151,7 +147,7 @@ test "a bad width is refused by its index, and leaves the stroke as it was" {
   expect fitter.points() == line_to(2) and fitter.widths == [1.0; 3]
 
   _ = fitter.add(point(3.0, 0.0), 2.0)
-  expect fitter.pieces() == checked(line_to(3), [1.0, 1.0, 1.0, 2.0])
+  expect fitter.pieces() == checked.fit_with_widths(line_to(3), [1.0, 1.0, 1.0, 2.0], 0.5)
   samples = paired(line_to(3), [1.0, 1.0, 1.0, bad])
   expect fit_with_widths(samples, 0.5) fails WidthProblem.bad_width(3)
 }
@@ -179,9 +175,7 @@ test "any scribble keeps the rules, with the corners that it has without widths"
   points = scribble(gestures, jitter, seed)
   widths = pressed(points.size, pressure, seed)
   options = each(Options {}, Options { corner_angle: none })
-  pieces = fit_with_widths(paired(points, widths), 1.0, 0.25, options)
-  width_rules.expect_all(points, widths, pieces, 1.0, 0.25)
-  expect corners_of(plain(pieces)) == corners_of(fit(points, 1.0, options))
+  _ = checked.fit_with_widths(points, widths, 1.0, options: options)
 }
 
 test "a width that never changes leaves the curves and ranges as they'd be without it" (
@@ -202,8 +196,7 @@ test "samples in no order at all keep the rules" (cells: List<(i8, i8, u8)>, see
   widths = with_pauses(cells.map(((_, _, width)) => point(F64(width), 0.0)), seed).map(at => at.x)
   (tolerance, width_tolerance) = (each(0.01, 1.0, 40.0), each(0.01, 20.0))
   options = each(Options {}, Options { corner_angle: none })
-  pieces = fit_with_widths(paired(points, widths), tolerance, width_tolerance, options)
-  width_rules.expect_all(points, widths, pieces, tolerance, width_tolerance)
+  _ = checked.fit_with_widths(points, widths, tolerance, width_tolerance, options)
 }
 
 // Moves each width by up to half the width tolerance, and often by just that much.
