@@ -19,7 +19,7 @@ test "a sharp turn is found at its vertex, however it's sampled" {
   expect found_in(samples) == [steps]
 }
 
-test "a gentler turn isn't a corner" {
+test "a turn of under 60 degrees isn't a corner" {
   expect found_in(bend(each(0.0, 30.0, 59.0, -59.0), each(10.3, 50.0), each(1, 7, 150))).is_empty()
 }
 
@@ -53,7 +53,7 @@ test "a hook that's shorter than the reach isn't a corner" {
   expect found_in(hooked).is_empty()
 }
 
-test "nor is a sample beside a sharp hook, though its own arms turn" {
+test "a sample beside a short, sharp hook isn't a corner, though its own arms turn" {
   hooked = polyline([vec2(2.0, 3.3), vec2(0.0, 0.0), vec2(50.0, 0.0), vec2(48.0, 3.3)], 200)
   expect found_in(hooked).is_empty()
 }

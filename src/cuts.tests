@@ -44,7 +44,7 @@ test "a blot's own pieces are spots" {
   expect inside.size > 3 and inside.all(is_spot)
 }
 
-test "the check wants the point and the width at one t, and no bulge between samples" {
+test "width_rules.follows wants the point and the width at one t, and no bulge between samples" {
   points = [point(0.0, 0.0), point(10.0, 0.0), point(30.0, 0.0)]
   curve = Cubic {
     start: points[0],

@@ -5,7 +5,7 @@ test "jitter doesn't add to the distance traveled" {
   expect travel(run, 1.0) == [0.0, 1.0, 0.0, 1.0, 0.0, 5.0, 6.0, 5.0, 10.0]
 }
 
-test "going back does add to it" {
+test "going back adds to the distance traveled" {
   expect travel([vec2(0.0, 0.0), vec2(3.0, 4.0), vec2(0.0, 0.0)], 1.0) == [0.0, 5.0, 10.0]
 }
 

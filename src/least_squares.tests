@@ -1,4 +1,4 @@
-test "it finds the cubic polynomial behind some values" (a: i8, b: i8, c: i8, d: i8) {
+test "least squares finds the cubic polynomial behind some values" (a: i8, b: i8, c: i8, d: i8) {
   wanted = [F64(a), F64(b), F64(c), F64(d)]
   var equations = NormalEquations.new()
   for x in [-2.0, -1.0, 0.5, 1.0, 2.0, 3.0] {

@@ -13,7 +13,7 @@ fn free_attempt(run: [Point], tolerance: F64) -> Attempt {
   attempt_between(run, knots.pinned(run, 0), knots.pinned(run, run.size - 1), tolerance)
 }
 
-test "it finds the curve that the samples came from, though they're unevenly spaced" {
+test "the search finds the curve that the samples came from, though they're unevenly spaced" {
   run = List.filled_by(41, i => wave.at((F64(i) / 40.0).pow(1.5)))
   :fits(curve) = free_attempt(run, 0.01) else panic("no curve fits")
   expect curve.start == wave.start and curve.end == wave.end
@@ -21,7 +21,7 @@ test "it finds the curve that the samples came from, though they're unevenly spa
   expect distance(curve.control2, wave.control2) < 0.5
 }
 
-test "it keeps to the directions of smooth knots" {
+test "a fitted curve keeps to the directions of smooth knots" {
   run = List.filled_by(21, i => vec2((F64(i) / 20.0).sin(), 1.0 - (F64(i) / 20.0).cos()) * 100.0)
   arriving = vec2(1.0.cos(), 1.0.sin())
   start = Knot { sample: 0, point: run[0], direction: vec2(1.0, 0.0) }
@@ -66,7 +66,7 @@ test "a control point may be off the path by the tolerance plus a quarter of the
   expect stays_on_path(arch, [start, end], [0.0, 1.0], 1.0, :winding) == is_allowed
 }
 
-test "on a straight course it may only be off by 1.6 tolerances" {
+test "on a straight course, a control point may only be off the path by 1.6 tolerances" {
   (height, is_allowed) = each((1.599, true), (1.601, false))
   (start, end) = (vec2(0.0, 0.0), vec2(40.0, 0.0))
   arch = Cubic { start, control1: vec2(10.0, height), control2: vec2(30.0, height), end }

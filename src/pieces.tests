@@ -1,7 +1,7 @@
 import ../tests/rules
 import ../tests/strokes { waves }
 
-test "runs that are cut in half keep the rules too" {
+test "runs that are cut in half keep the rules" {
   samples = waves(201, 4.0)
   (start, end) = (knots.pinned(samples, 0), knots.pinned(samples, 200))
   halved = split(samples, start, end, 1.0, :winding, Trail.new(samples, start, end, 1.0), 0)

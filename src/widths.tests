@@ -10,23 +10,23 @@ test "a steady width is exact at every t, however large it is" {
   for t in evenly(101) { expect ramp(steady, steady).at(t) == steady }
 }
 
-test "the rise is a third of the slope" {
+test "a width's rise is a third of the slope" {
   t = each(0.1, 0.3, 0.9)
   expect (3.0 * swell.rise(t)).is_near((swell.at(t + 1e-5) - swell.at(t - 1e-5)) / 2e-5, 1e-6)
 }
 
-test "it finds the width that the samples came from" {
+test "an attempt finds the width that the samples came from" {
   times = evenly(30).map(t => t * t)
   width = attempt(times.map(t => swell.at(t)), times, 0.01) else panic("no width fits")
   expect width.start == 1.0 and width.end == 2.0
   expect width.control1.is_near(9.0, 0.01) and width.control2.is_near(5.0, 0.01)
 }
 
-test "a step has no fit" {
+test "a step in the width has no fit" {
   expect attempt([1.0, 1.0, 1.0, 9.0, 9.0, 9.0], evenly(6), 0.25) is none
 }
 
-test "a dip has no fit if that would take a value below 0" {
+test "a dip in the width has no fit if that would take a value below 0" {
   dip = WidthCurve { start: 9.0, control1: -2.0, control2: -2.0, end: 9.0 }
   expect attempt(evenly(20).map(t => dip.at(t)), evenly(20), 0.25) is none
 }

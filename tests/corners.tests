@@ -14,7 +14,7 @@ test "a V in whole pixels has a corner" {
   expect 10 <= corner <= 11
 }
 
-test "so does a V with a blunt tip" {
+test "a V with a blunt tip has a corner" {
   out = [(7, 6), (9, 8), (12, 9), (14, 11), (16, 13), (19, 15), (19, 16), (19, 17), (19, 18)]
   back = [(19, 19), (16, 20), (14, 22), (11, 24), (9, 25)]
   [corner] = corners_of(checked.fit(at_cells(out[..] + back), 1.0)) else panic("expected one")
@@ -52,7 +52,7 @@ fn is_by_an_end(samples: [Point], sample: Size, reach: F64) -> Bool {
   samples.any(tip => gap(tip, samples[sample]) < reach and ends.any(end => gap(tip, end) < reach))
 }
 
-test "so does any sharp turn in a scribble, unless the pen dithers on it or it's by an end" (
+test "any sharp turn in a scribble has a corner, unless the pen dithers on it or it's by an end" (
   gestures: Gestures,
   jitter: Jitter,
   seed: u8,

@@ -33,7 +33,7 @@ test "any finite points get finite curves that cover them" (
   expect pieces.all(is_finite)
 }
 
-test "the units don't matter" {
+test "the units of the points don't change the fit" {
   (samples, unit) = (waves_then_corner(), 1.0.ldexp(each(-400, -20, 20, 400)))
   scaled = fit(samples.map(sample => sample * unit), unit)
   plain = fit(samples, 1.0)
@@ -44,7 +44,7 @@ test "the units don't matter" {
   }
 }
 
-test "a stroke that's far from the origin fits as well" {
+test "a stroke that's far from the origin keeps the rules, in few pieces" {
   samples = waves_then_corner().map(sample => sample + point(1e9, -1e9))
   pieces = checked.fit(samples, 1.0)
   expect pieces.size <= 8
@@ -147,7 +147,7 @@ test "the units of the points and of the widths don't matter" {
   expect scaled.map(piece => piece.last) == unscaled.map(piece => piece.last)
 }
 
-test "a stroke with widths that's far from the origin fits as well" {
+test "a stroke with widths that's far from the origin keeps the rules" {
   points = waves_then_corner().map(sample => sample + point(1e7, -1e7))
   widths = pressed(points.size, each(Pressure.all), 1)
   _ = checked.fit_with_widths(points, widths, 1.0)

@@ -22,7 +22,7 @@ test "a press on a corner leaves no kink before it" {
   expect corners_of(plain(fit_pressed(samples, 0.25, Options {}))) == [5]
 }
 
-test "nor does a press that settles pieces while the pen only jitters" {
+test "a press that settles pieces while the pen only jitters leaves no kink" {
   rising = [(-9, 7, 3), (-8, 9, 6), (-8, 9, 6), (-8, 9, 7), (-8, 9, 7), (-7, 10, 7), (-8, 10, 7)]
   falling = [(-7, 9, 8), (-8, 9, 5), (-8, 9, 6), (-8, 10, 5), (-7, 9, 4), (-8, 9, 2), (-2, 11, 0)]
   _ = fit_pressed(rising[..] + falling, 0.5, Options { corner_angle: none, corner_reach: 0.5 })

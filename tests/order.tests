@@ -8,13 +8,13 @@ import ./strokes { Gesture, at_cells, circle, cubic, jittered, on_axis, point, p
 
 const straight = cubic(on_axis([0.0, 30.0, 60.0, 90.0]))
 
-test "the check allows a step back only if one point of the curve is near both samples" {
+test "rules.follows allows a step back only if one point of the curve is near both samples" {
   expect follows(straight, on_axis([0.0, 30.0, 50.0, 90.0]), 1.0)
   expect follows(straight, on_axis([0.0, 50.0, 48.001, 90.0]), 1.0)
   expect not follows(straight, on_axis([0.0, 50.0, 47.999, 90.0]), 1.0)
 }
 
-test "the check wants a curve to go back wherever the pen did, and nowhere else" {
+test "rules.follows wants a curve to go back wherever the pen did, and nowhere else" {
   folded = cubic(on_axis([0.0, 200.0, -110.0, 90.0]))
   retraced = List.filled_by(401, i => folded.at(F64(i) / 400.0))
   direct = polyline(on_axis([0.0, 90.0]), 90)
@@ -23,7 +23,7 @@ test "the check wants a curve to go back wherever the pen did, and nowhere else"
   expect not follows(folded, direct, 1.0)
 }
 
-test "the check bounds a swing by the tolerance plus a quarter of the gap" {
+test "rules.follows bounds a swing by the tolerance plus a quarter of the gap" {
   // An arch rises three quarters of the way to its control points.
   (height, is_allowed) = each((10.999, true), (11.001, false))
   y = height / 0.75
@@ -31,7 +31,7 @@ test "the check bounds a swing by the tolerance plus a quarter of the gap" {
   expect follows(arch, on_axis([0.0, 40.0]), 1.0) == is_allowed
 }
 
-test "the check refuses a curve that runs on past either end" {
+test "rules.follows refuses a curve that runs on past either end" {
   expect not follows(straight, on_axis(each([0.0, 88.0], [2.0, 90.0])), 1.0)
 }
 

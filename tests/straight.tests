@@ -12,7 +12,7 @@ test "a wobble at the end of a quick, straight stroke doesn't swing it out" {
   expect strays(at_cells(cells), pieces) <= 2.0 and rules.corners_of(pieces).is_empty()
 }
 
-test "nor does it when the stroke goes on round a corner" {
+test "a wobble doesn't swing a straight run out when the stroke goes on round a corner" {
   samples = at_cells([(0, 0), (1, 1), (60, 0), (120, 0), (120, 60), (120, 120)])
   pieces = checked.fit(samples, 1.0)
   expect strays(samples, pieces) <= 2.0 and rules.corners_of(pieces) == [3]
@@ -31,7 +31,7 @@ test "a small recoil doesn't carry the line on past where the pen turned back" {
   expect line[line.size - 1] == point(F64(xs[2]), 0.0)
 }
 
-test "the check tells straight samples from others, whichever way they lie" {
+test "rules.is_straight tells straight samples from others, whichever way they lie" {
   (angle, height) = (each(0.0, 0.7, 2.0), each(2.0, 2.001))
   along = point(angle.cos(), angle.sin())
   samples = [along * 9.0, along * 30.0 + along.perpendicular() * height, along * 50.0, along * -4.0]
@@ -51,7 +51,7 @@ test "any straight stroke stays straight, whatever its widths" (seed: u16, press
   expect_kept_straight(samples, pressed(samples.size, pressure, seed), options)
 }
 
-test "so does any straight run between two corners" (seed: u16, pressure: Pressure) {
+test "any straight run between two corners stays straight" (seed: u16, pressure: Pressure) {
   var samples = dash(seed)
   for leg in 1..3 {
     end = samples[samples.size - 1]

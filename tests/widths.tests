@@ -103,7 +103,7 @@ test "pieces that only the width needs settle as the stroke goes on" {
   expect steady.size == 1 and plain(steady) == fit(points, 0.5)
 }
 
-test "they settle promptly after a corner, however long the line before it was" {
+test "pieces that only the width needs settle promptly after a corner, however long the line was" {
   points = line_to(4000) + List.filled_by(300, i => point(4000.0, F64(i + 1)))
   widths = by_index(4300, i => 5.0 + 3.0 * (max(i - 4000.0, 0.0) / 8.0).sin())
   expect settled_before_the_last(points, widths).last() is some(piece) and piece.last >= 4150
