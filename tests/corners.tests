@@ -3,7 +3,7 @@
 import strokefit { Options, Point, fit }
 import ./checked
 import ./rules { corners_of, gap, missed_corners }
-import ./strokes { Gestures, Jitter, at_cells, in_whole_pixels, jittered, scribble, vee }
+import ./strokes { Gestures, Jitter, at_cells, circle, in_whole_pixels, jittered, scribble, vee }
 
 test "a V in whole pixels has a corner" {
   down = [(7, -7), (8, -8), (8, -9), (9, -9), (10, -10), (10, -11), (11, -11), (12, -12), (13, -13)]
@@ -19,6 +19,15 @@ test "a V with a blunt tip has a corner" {
   back = [(19, 19), (16, 20), (14, 22), (11, 24), (9, 25)]
   [corner] = corners_of(checked.fit(at_cells(out[..] + back), 1.0)) else panic("expected one")
   expect 6 <= corner <= 8
+}
+
+test "a circle has a corner if its radius is under the reach, and none at twice the reach" {
+  expect not corners_of(checked.fit(circle(61, 3.0), 1.0)).is_empty()
+
+  samples = circle(61, 8.0)
+  pieces = checked.fit(samples, 1.0)
+  expect corners_of(pieces).is_empty()
+  expect pieces[0].curve.start == samples[0] and pieces[pieces.size - 1].curve.end == samples[60]
 }
 
 // README.md gives this, in degrees.

@@ -113,6 +113,8 @@ test "the steps of a traced bitmap aren't corners" {
 
 test "a problem says what's wrong" {
   expect "{Problem.bad_tolerance}" == "the tolerance has to be a finite number above 0"
+  expect "{Problem.bad_corner_angle}" == "corner_angle has to be above 0 degrees and at most 180"
+  expect "{Problem.bad_corner_reach}" == "corner_reach has to be a finite number above 0"
   expect "{Problem.not_finite(3)}" == "point 3 has a coordinate that isn't finite"
 }
 

@@ -1,5 +1,6 @@
+import math { tau }
 import strokefit { Fitter, Options, Piece, fit }
-import ./rules
+import ./rules { outline }
 import ./strokes { Gestures, Jitter, elbow, jittered, point, polyline, scribble, waves }
 
 test "after every point, the stroke is covered and what had settled is unchanged" (
@@ -34,6 +35,18 @@ test "a corner shows in the tail first, and soon settles what came before it" {
   expect fitter.settled.map(piece => (piece.last, piece.ends_at_corner)) == [(50, true)]
 }
 
+test "a corner settles three samples later if they're a reach apart, or six if they're just under" {
+  (step, settled_by) = each((4.0, 23), (3.9, 26))
+  var fitter = Fitter.new(1.0)
+  for i in 0..=40 {
+    finished = fitter.add(point(step * F64(min(i, 20)), step * F64(max(i - 20, 0))))
+    expect finished.is_empty() == (i != settled_by)
+  }
+
+  expect outline(fitter.settled) == [(0, 20, true)]
+  expect outline(fitter.pieces()) == [(0, 20, true), (20, 40, false)]
+}
+
 test "a refused point leaves the stroke as it was" {
   var fitter = Fitter.new(1.0)
   _ = fitter.add(point(0.0, 0.0))
@@ -53,6 +66,19 @@ test "a long smooth stroke settles as it goes, with corners on or off" {
 
   expect fitter.settled.all(piece => not piece.ends_at_corner)
   rules.expect_all(samples, fitter.pieces(), 1.0)
+}
+
+test "the corner reach holds settling back, even with corners off" {
+  samples = List.filled_by(1001, i => point(2.0 * F64(i), 40.0 * (tau * F64(i) / 100.0).sin()))
+  var usual = Fitter.new(1.0, Options { corner_angle: none })
+  var far = Fitter.new(1.0, Options { corner_angle: none, corner_reach: 1_000_000.0 })
+  for sample in samples {
+    _ = usual.add(sample)
+    _ = far.add(sample)
+  }
+
+  expect usual.settled.size >= 15 and far.settled.is_empty()
+  rules.expect_all(samples, far.tail(), 1.0)
 }
 
 test "a corner is kept wherever it falls among the settling pieces" {

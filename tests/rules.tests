@@ -231,6 +231,11 @@ pub fn corners_of(pieces: [Piece]) -> List<Size> {
   pieces.filter(piece => piece.ends_at_corner).map(piece => piece.last)
 }
 
+// Returns each piece's range, and whether it ends at a corner.
+pub fn outline(pieces: [Piece]) -> List<(Size, Size, Bool)> {
+  pieces.map(piece => (piece.first, piece.last, piece.ends_at_corner))
+}
+
 // Returns the pieces from each end or corner to the next.
 pub fn runs(pieces: [Piece]) -> List<List<Piece>> {
   var found = List<List<Piece>>(), from = 0

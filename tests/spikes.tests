@@ -107,3 +107,9 @@ test "a cut that settles in a pause, just where the line points backward, doesn'
   expect_no_hooks_or_corners(checked.fit(points, 1.0))
   expect_no_hooks_or_corners(fit_pressed(points, :erratic, 54027))
 }
+
+// This is the limit in README.md. The line may turn sharply here, but it keeps the other rules.
+test "close pauses that flicker by a whole tolerance are followed smoothly, with no corner" {
+  cells = [(-1, 1), (0, 1), (0, 2), (0, 2), (1, 0), (2, 1), (1, 0), (1, 1), (1, 1), (1, 2), (1, 3)]
+  expect rules.outline(checked.fit(at_cells(cells), 1.0)) == [(0, 5, false), (5, 10, false)]
+}

@@ -5,6 +5,7 @@ import random
 import strokefit {
   Fitter, Options, Piece, Point, WidthFitter, WidthPiece, WidthSample, fit, fit_with_widths,
 }
+import ./rules { outline }
 import ./strokes { Gestures, Jitter, Pressure, elbow, line_to, point, pressed, scribble }
 import ./width_rules { paired, plain }
 
@@ -12,10 +13,6 @@ fn drawn(samples: [Point], options: Options = Options {}) -> Fitter {
   var fitter = Fitter.new(0.5, options)
   for sample in samples { _ = fitter.add(sample) }
   fitter
-}
-
-fn outline(pieces: [Piece]) -> List<(Size, Size, Bool)> {
-  pieces.map(piece => (piece.first, piece.last, piece.ends_at_corner))
 }
 
 fn expect_dot(fitter: Fitter, spot: Point) {
@@ -38,6 +35,17 @@ test "a flick is taken back, and the line goes on" {
 test "a flick of three samples stays, since its corner has settled the line before it" {
   var fitter = drawn(line_to(100) + [point(101.0, 3.0), point(101.0, 7.0), point(101.0, 12.0)])
   expect fitter.take_back(3) == 0 and outline(fitter.settled) == [(0, 100, true)]
+}
+
+test "samples that are added to a copy leave the original as it was" {
+  var original = drawn(line_to(100))
+  var trial = copy original
+  for y in [3.0, 7.0, 12.0] { _ = trial.add(point(101.0, y)) }
+  expect outline(trial.settled) == [(0, 100, true)]
+
+  expect original.samples.size == 101 and original.settled.is_empty()
+  expect outline(original.pieces()) == [(0, 100, false)]
+  expect original.take_back(200) == 101
 }
 
 test "taking back twice after a corner shortens the last piece" {

@@ -84,6 +84,15 @@ test "a tap swells and fades, one sample is a dot, and none give no pieces" {
   expect checked.fit_with_widths([], [], 0.5).is_empty()
 }
 
+test "a tap is a spot, but a piece that moves at all isn't" {
+  spot = point(5.0, 5.0)
+  [tap] = checked.fit_with_widths([spot; 3], [1.0, 6.0, 0.0], 0.5) else panic("expected one piece")
+  expect (tap.first, tap.last) == (0, 2) and tap.is_spot()
+
+  nudge = checked.fit_with_widths([spot, point(5.01, 5.0)], [3.0, 3.0], 0.5)
+  expect nudge.size == 1 and not nudge[0].is_spot()
+}
+
 test "a step in the width doesn't ring, and noise is smoothed away" {
   step = by_index(100, i => if i <= 50.0 { 1.0 } else { 9.0 })
   pieces = checked.fit_with_widths(line_to(100), step, 0.5)
@@ -157,6 +166,14 @@ test "a bad tolerance of either kind is refused" {
   expect WidthFitter.new(0.5, bad) fails WidthProblem.bad_width_tolerance
   expect fit_with_widths([], 0.5, bad) fails WidthProblem.bad_width_tolerance
   expect WidthFitter.new(bad) fails Problem.bad_tolerance
+}
+
+test "of several bad settings, the tolerance is reported, then the angle, then the reach" {
+  bad = Options { corner_angle: 0.0, corner_reach: 0.0 }
+  expect WidthFitter.new(0.0, 0.0, bad) fails Problem.bad_tolerance
+  expect WidthFitter.new(1.0, 0.0, bad) fails Problem.bad_corner_angle
+  expect WidthFitter.new(1.0, 0.0, Options { corner_reach: 0.0 }) fails Problem.bad_corner_reach
+  expect WidthFitter.new(1.0, 0.0) fails WidthProblem.bad_width_tolerance
 }
 
 test "a problem with a width says what's wrong" {
