@@ -1,7 +1,6 @@
 // Finds a stroke's sharp corners as its samples arrive.
 //
-// A sample's arms run to the nearest samples before and after it that are `reach` away. The tip of
-// a bend is a corner if its arms turn by enough.
+// The tip of a bend is a corner if its arms turn by enough, as turns.stet measures them.
 //
 // We set a mark each time that the samples since the last one have spread over `reach`, and look
 // for one corner from each mark up to the next. That stretch is too small to hold two, which have
@@ -10,7 +9,7 @@
 // corner.
 
 import ./geometry { Bounds, Point, distance, turn }
-import ./turns { Bend }
+import ./turns { Bend, arms_at }
 
 // `angle` is in radians. With none, nothing is a corner.
 pub data Rule { reach: F64, angle: F64? }
@@ -163,10 +162,10 @@ fn next_corner(
 
     side = sharp[sharpest]
     top = tip(samples, side.back, side.ahead) else side.sample
+    arms = arms_at(samples, top, previous, newest, reach)
 
     // A turn doesn't count if it's within reach of either end of the stroke, and nor do its sides.
-    is_by_an_end = (previous == 0 and arm_before(samples, top, 0, reach) is none)
-      or (has_ended and arm_after(samples, top, newest, reach) is none)
+    is_by_an_end = (previous == 0 and arms.back is none) or (has_ended and arms.ahead is none)
     if is_by_an_end and turn_short_of(samples, side, top) < angle / 2.0 {
       _ = sharp.swap_remove(sharpest)
       sharp.retain(bend => distance(samples[bend.sample], samples[top]) >= reach)
@@ -174,7 +173,7 @@ fn next_corner(
     }
 
     // The tip makes a better corner than the side, if it will do.
-    is_sharp = bend_at(samples, top, previous, newest, reach) is some(bend) and bend.turn >= angle
+    is_sharp = arms.bend(samples) is some(bend) and bend.turn >= angle
     is_better = is_sharp and top > earliest and serves(samples, top, sharp, to, reach)
     return if is_better { top } else { side.sample }
   }
@@ -234,47 +233,14 @@ fn climb(samples: [Point], guess: Size, stop: Size, first: Size, last: Size, rea
 
   claim if result is some(bend) { first < bend.sample < last }
 
-  var bend = try bend_at(samples, guess, first, last, reach)
+  var bend = try arms_at(samples, guess, first, last, reach).bend(samples)
   for _ in 0..max_moves {
     sample = try tip(samples, bend.back, bend.ahead)
     if sample >= stop { return none }
 
-    moved = try bend_at(samples, sample, first, last, reach)
+    moved = try arms_at(samples, sample, first, last, reach).bend(samples)
     if moved.turn <= bend.turn { return moved }
     bend = moved
-  }
-
-  none
-}
-
-// Returns none unless both arms end within `first..=last`.
-fn bend_at(samples: [Point], sample: Size, first: Size, last: Size, reach: F64) -> Bend? {
-  require sample < samples.size, last < samples.size
-
-  back = try arm_before(samples, sample, first, reach)
-  ahead = try arm_after(samples, sample, last, reach)
-  Bend { back, sample, ahead, turn: turn(samples[back], samples[sample], samples[ahead]) }
-}
-
-fn arm_before(samples: [Point], from: Size, limit: Size, reach: F64) -> Size? {
-  require from < samples.size
-
-  claim if result is some(end) { limit <= end < from }
-
-  for i in reverse limit..from {
-    if distance(samples[i], samples[from]) >= reach { return i }
-  }
-
-  none
-}
-
-fn arm_after(samples: [Point], from: Size, limit: Size, reach: F64) -> Size? {
-  require limit < samples.size
-
-  claim if result is some(end) { from < end <= limit }
-
-  for i in from + 1..=limit {
-    if distance(samples[i], samples[from]) >= reach { return i }
   }
 
   none

@@ -1,12 +1,56 @@
-// Measures the turn at every sample of a stretch, in about linear time however dense the stroke is.
+// Measures how far a stroke turns, at one sample or at every sample of a stretch.
+//
+// A sample's arms run to the nearest samples before and after it that are `reach` away, and its
+// turn is the change of heading from one arm to the other.
 
 import ./geometry { Bounds, Point, distance, turn }
 
-// A sample, the ends of its arms, and how far they turn.
+// A sample, and the ends of its arms. It has no arm on a side that runs out of samples too soon.
+pub data Arms { back: Size?, center: Size, ahead: Size? }
+
+// A sample that has both arms, and how far they turn.
 pub data Bend { back: Size, sample: Size, ahead: Size, turn: F64 }
+
+pub inline fn Arms.bend(self, samples: [Point]) -> Bend? {
+  (back, ahead) = (try @back, try @ahead)
+  Bend { back, sample: @center, ahead, turn: turn(samples[back], samples[@center], samples[ahead]) }
+}
+
+// Returns the arms of one sample, which have to end within `first..=last`.
+pub fn arms_at(samples: [Point], center: Size, first: Size, last: Size, reach: F64) -> Arms {
+  require center < samples.size, last < samples.size
+
+  claim result.center == center
+  claim if result.back is some(back) { first <= back < center }
+  claim if result.ahead is some(ahead) { center < ahead <= last }
+
+  Arms {
+    back: arm_end(samples, center, reach, center - first, step => center - 1 - step),
+    center,
+    ahead: arm_end(samples, center, reach, last - center, step => center + 1 + step),
+  }
+}
+
+// Follows a path away from `center`, and returns the first sample on it that's `reach` away. The
+// path has `steps` samples, and is a function so that a plain range of them needs no list.
+inline fn arm_end(
+  samples: [Point],
+  center: Size,
+  reach: F64,
+  steps: Int,
+  path: fn(Size) -> Size,
+) -> Size? {
+  for step in 0..steps {
+    end = path(step)
+    if distance(samples[end], samples[center]) >= reach { return end }
+  }
+
+  none
+}
 
 // Returns the bends of the samples in `from..to`, in no special order. Those have to be within
 // `reach` of each other. A sample has no bend unless both of its arms end within `first..=last`.
+// It takes about linear time, however dense the stroke is.
 pub fn between(
   samples: [Point],
   from: Size,
@@ -33,15 +77,10 @@ pub fn between(
     behind = List.filled_by(from - start, i => Size(from - 1 - i))
     arms = arms_of(samples, centers, behind, ahead, reach)
     if start == first or arms.all(pair => pair.back is not none) {
-      return arms.filter_map(pair => {
-        (back, sample, end) = (try pair.back, pair.center, pair.ahead)
-        Bend { back, sample, ahead: end, turn: turn(samples[back], samples[sample], samples[end]) }
-      })
+      return arms.filter_map(pair => pair.bend(samples))
     }
   }
 }
-
-data Arms { back: Size?, center: Size, ahead: Size }
 
 spec fn are_in(indexes: [Size], samples: [Point]) -> Bool {
   every index in indexes { index < samples.size }
@@ -66,7 +105,7 @@ fn arms_of(
 
   claim every pair in result {
     centers.has(pair.center)
-      and ahead.has(pair.ahead)
+      and (if pair.ahead is some(end) { ahead.has(end) })
       and if pair.back is some(back) { behind.has(back) }
   }
 
@@ -76,8 +115,9 @@ fn arms_of(
 
   if centers.size <= few or behind.size + ahead.size <= few or ahead.is_empty() {
     return centers.filter_map(center => {
-      end = try arm_end(samples, center, ahead, reach)
-      Arms { back: arm_end(samples, center, behind, reach), center, ahead: end }
+      end = try arm_end(samples, center, reach, ahead.size, step => ahead[step])
+      back = arm_end(samples, center, reach, behind.size, step => behind[step])
+      Arms { back, center, ahead: end }
     })
   }
 
@@ -92,14 +132,6 @@ fn arms_of(
   // allow(deep-input): Each level halves the centers.
   arms_of(samples, sorted[..half], before, after, reach)
     + arms_of(samples, sorted[half..], before, after, reach)
-}
-
-fn arm_end(samples: [Point], center: Size, path: [Size], reach: F64) -> Size? {
-  proved require center < samples.size and are_in(path, samples)
-
-  claim if result is some(end) { path.has(end) }
-
-  try path.first_where(i => distance(samples[i], samples[center]) >= reach)
 }
 
 // Returns the samples of `path` at which an arm from somewhere in `bounds` could end.

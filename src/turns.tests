@@ -29,6 +29,9 @@ test "each sample gets the turn that it would alone, however the pen rests and c
   expected = List.filled_by(to - from, i => from + i).filter_map(i => plain_bend(samples, i))
   found = between(samples, from, to, 0, samples.size - 1, 4.0)
   expect found.sorted_by(bend => bend.sample) == expected
+
+  alone = List.filled_by(to - from, i => arms_at(samples, from + i, 0, samples.size - 1, 4.0))
+  expect alone.filter_map(arms => arms.bend(samples)) == expected
 }
 
 test "an arm reaches back across a long rest, but not past the first sample that it may use" {
