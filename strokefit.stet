@@ -4,6 +4,7 @@ pub module
 
 must only panic explicitly
 
+import ./src/corner_search { Rule }
 import ./src/corners { Finder, Progress }
 import ./src/cuts { Stroke }
 import ./src/geometry
@@ -155,10 +156,7 @@ pub fn Fitter.new(tolerance: F64, options: Options = Options {}) -> Fitter fails
     fail :bad_corner_reach
   }
 
-  rule = corners.Rule {
-    reach: options.corner_reach * tolerance,
-    angle: options.corner_angle?.to_radians(),
-  }
+  rule = Rule { reach: options.corner_reach * tolerance, angle: options.corner_angle?.to_radians() }
 
   finder = Finder.new(rule)
   Fitter { tolerance, samples: [], settled: [], finder, bookmarks: [Bookmark.new(0, finder, 0)] }
