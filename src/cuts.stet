@@ -4,13 +4,15 @@
 // shape, so widths can't touch a corner, and a cut in a patch of jitter doesn't follow the jitter.
 
 import vectors { vec2 }
-import ./geometry { Cubic, Point, distance, is_within }
+import ./curve_checks
+import ./geometry { Cubic, Point, distance }
+import ./handles
 import ./knots { Knot }
 import ./one_curve
 import ./pieces { Piece }
 import ./promises {
-  all_keep_widths, are_finite, are_widths, end_alike, ends_at, is_faithful, is_near, is_unbroken,
-  keeps_widths, refines, shape, shapes, starts_at, is_timetable,
+  all_keep_widths, are_finite, are_widths, ends_at, is_faithful, is_near, is_unbroken, keeps_widths,
+  refines, shape, shapes, starts_at,
 }
 import ./widths { WidthCurve, ramp }
 
@@ -211,9 +213,13 @@ fn one_step(stroke: Stroke, guide: Guide, from: Stop) -> (WidthPiece, Stop) {
 
   // The guide may waver inside a patch of jitter, and a bridge's long handles would make a hook of
   // that. So we keep the guide's own shape wherever it's near enough.
-  if not one_curve.stays_near(piece.curve, before, after, stroke.tolerance, :winding) {
+  //
+  // A piece doesn't keep its course. The guide's shape was already judged for that, so it only has
+  // to meet the looser limit here. Nothing will judge a bridge, so it's built to the stricter
+  // limit, which suits either course.
+  if not curve_checks.stays_near(piece.curve, before, after, stroke.tolerance, :winding) {
     gap = distance(before, after)
-    piece.curve = one_curve.bridge(from.knot, to.knot, gap, stroke.tolerance, :straight)
+    piece.curve = handles.bridge(from.knot, to.knot, gap, stroke.tolerance, :straight)
   }
 
   (with_width(piece, ramp(stroke.widths[first], stroke.widths[piece.last])), to)
@@ -267,7 +273,7 @@ fn stop_at(stroke: Stroke, guide: Guide, from: Stop, sample: Size) -> Stop {
     }
 
     if spot == other.knot.point
-        and one_curve.is_speck(guide.curve.section(time, other.time), stroke.tolerance) {
+        and handles.is_speck(guide.curve.section(time, other.time), stroke.tolerance) {
       // A corner has no direction to share, and this join needs one.
       direction = other.knot.direction else heading_at(guide.curve, other.time)
       return Stop { knot: Knot { sample, point: spot, direction }, time: other.time }
@@ -290,12 +296,7 @@ fn part_between(stroke: Stroke, guide: Guide, from: Stop, to: Stop) -> Piece {
   curve = if from.time == to.time and start == end {
     Cubic { start, control1: start, control2: end, end }
   } else {
-    one_curve.moved_to(
-      guide.curve.section(from.time, to.time),
-      from.knot,
-      to.knot,
-      stroke.tolerance,
-    )
+    handles.moved_to(guide.curve.section(from.time, to.time), from.knot, to.knot, stroke.tolerance)
   }
 
   Piece { curve, first: from.knot.sample, last: to.knot.sample, ends_at_corner: to.knot.is_corner }
@@ -346,7 +347,7 @@ fn fitted_at(stroke: Stroke, piece: Piece, times: [F64]) -> WidthPiece? {
   claim if result is some(part) { is_fitted(stroke, piece, part) }
 
   run = stroke.points[piece.first..=piece.last]
-  if not one_curve.follows(piece.curve, run, times, stroke.tolerance) { return none }
+  if not curve_checks.follows(piece.curve, run, times, stroke.tolerance) { return none }
 
   width = try widths.attempt(stroke.widths[piece.first..=piece.last], times, stroke.width_tolerance)
   with_width(piece, width)

@@ -1,9 +1,4 @@
-const wave = Cubic {
-  start: vec2(0.0, 0.0),
-  control1: vec2(20.0, 90.0),
-  control2: vec2(150.0, -60.0),
-  end: vec2(200.0, 40.0),
-}
+import ../tests/strokes { s_curve }
 
 fn attempt_between(run: [Point], start: Knot, end: Knot, tolerance: F64) -> Attempt {
   attempt(run, start, end, tolerance, :winding, Trail.new(run, start, end, tolerance))
@@ -14,11 +9,11 @@ fn free_attempt(run: [Point], tolerance: F64) -> Attempt {
 }
 
 test "the search finds the curve that the samples came from, though they're unevenly spaced" {
-  run = List.filled_by(41, i => wave.at((F64(i) / 40.0).pow(1.5)))
+  run = List.filled_by(41, i => s_curve.at((F64(i) / 40.0).pow(1.5)))
   :fits(curve) = free_attempt(run, 0.01) else panic("no curve fits")
-  expect curve.start == wave.start and curve.end == wave.end
-  expect distance(curve.control1, wave.control1) < 0.5
-  expect distance(curve.control2, wave.control2) < 0.5
+  expect curve.start == s_curve.start and curve.end == s_curve.end
+  expect distance(curve.control1, s_curve.control1) < 0.5
+  expect distance(curve.control2, s_curve.control2) < 0.5
 }
 
 test "a fitted curve keeps to the directions of smooth knots" {
@@ -42,40 +37,15 @@ test "a Newton step lands on the nearest point of a straight curve" {
   expect newton_step(line, vec2(20.0, 2.0), 0.1) == 1.0
 }
 
-test "a curve that passes the samples but swings out between them is rejected" {
-  run = [wave.start, wave.at(0.5), wave.end]
-  expect passes_samples(wave, run, [0.0, 0.5, 1.0], 0.1)
-  expect not stays_on_path(wave, run, [0.0, 0.5, 1.0], 0.1, :winding)
-}
-
 test "times that are out of order meet halfway, and the rest stay put" {
   var times = [0.0, 0.125, 0.75, 0.625, 0.25, 0.875, 1.0]
   put_in_order(edit times)
   expect times == [0.0, 0.125, 0.5, 0.5, 0.5, 0.875, 1.0]
 }
 
-test "a curve that passes the samples in the wrong order is rejected" {
-  times = [0.0, 0.7, 0.3, 1.0]
-  expect not passes_samples(wave, times.map(t => wave.at(t)), times, 0.1)
-}
-
-test "a control point may be off the path by the tolerance plus a quarter of the gap" {
-  (height, is_allowed) = each((10.999, true), (11.001, false))
-  (start, end) = (vec2(0.0, 0.0), vec2(40.0, 0.0))
-  arch = Cubic { start, control1: vec2(10.0, height), control2: vec2(30.0, height), end }
-  expect stays_on_path(arch, [start, end], [0.0, 1.0], 1.0, :winding) == is_allowed
-}
-
-test "on a straight course, a control point may only be off the path by 1.6 tolerances" {
-  (height, is_allowed) = each((1.599, true), (1.601, false))
-  (start, end) = (vec2(0.0, 0.0), vec2(40.0, 0.0))
-  arch = Cubic { start, control1: vec2(10.0, height), control2: vec2(30.0, height), end }
-  expect stays_on_path(arch, [start, end], [0.0, 1.0], 1.0, :straight) == is_allowed
-}
-
 test "the timetable is that of the curve that fits, however the pen's speed changes" {
   power = each(0.7, 1.0, 2.0)
-  run = List.filled_by(41, i => wave.at((F64(i) / 40.0).pow(power)))
+  run = List.filled_by(41, i => s_curve.at((F64(i) / 40.0).pow(power)))
   :fits(curve) = free_attempt(run, 1.0) else panic("no curve fits")
   times = timetable(curve, run, knots.pinned(run, 0), knots.pinned(run, 40), 1.0)
   expect passes_samples(curve, run, times, 1.0) and stays_on_path(curve, run, times, 1.0, :winding)

@@ -1,9 +1,11 @@
 // Splits a run of samples until each part has a curve that fits it.
 
+import ./curve_checks { Course }
 import ./geometry { Cubic, Point, distance, may_be_straight }
+import ./handles
 import ./knots { Knot }
-import ./one_curve { Course }
-import ./promises { are_finite, is_faithful, is_unbroken, spans, stands_for, starts_at, ends_at }
+import ./one_curve
+import ./promises { are_finite, is_faithful, spans, stands_for, starts_at, ends_at }
 import ./trails { Trail }
 
 // A curve, and the samples that it stands for. Those run from `first` to `last`, inclusive.
@@ -119,7 +121,7 @@ fn split(
   latest = first + 1 + (inner.find_last_where(point => point != samples[last]) else -1)
   if earliest > latest {
     gap = distance(samples[first], samples[last])
-    curve = one_curve.bridge(start, end, gap, tolerance, course)
+    curve = handles.bridge(start, end, gap, tolerance, course)
     return [Piece { curve, first, last, ends_at_corner: end.is_corner }]
   }
 

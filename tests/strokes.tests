@@ -16,6 +16,8 @@ pub fn cubic(points: [Point]) -> Cubic {
   Cubic { start: points[0], control1: points[1], control2: points[2], end: points[3] }
 }
 
+pub const s_curve = cubic(at_cells([(0, 0), (20, 90), (150, -60), (200, 40)]))
+
 // Sample i is at (i, 0).
 pub fn line_to(last: Size) -> List<Point> { List.filled_by(last + 1, i => point(F64(i), 0.0)) }
 
