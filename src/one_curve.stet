@@ -45,10 +45,14 @@ pub fn attempt(
 
   // Such a run is split until each sample is the end of a curve, which is exact.
   if run.any(sample => is_lost_in_rounding(tolerance, sample)) { return :misses(run.size / 2) }
-  search(run, start, end, tolerance, (curve, times) => {
+
+  var draft = Draft.new(run, start, end, tolerance)
+  fits = draft.search((curve, times) => {
     stays_on_path(curve, run, times, tolerance, course)
       and not has_hook(curve, trail, start.sample, end.sample, tolerance)
-  }).0
+  })
+
+  if fits { :fits(draft.curve) } else { :misses(draft.worst) }
 }
 
 // Returns the `t` that each sample is matched with, on a curve that was fitted between these knots.
@@ -63,7 +67,9 @@ pub fn timetable(curve: Cubic, run: [Point], start: Knot, end: Knot, tolerance: 
     return List.filled_by(run.size, i => if i < moved { 0.0 } else { 1.0 })
   }
 
-  search(run, start, end, tolerance, (_, times) => follows(curve, run, times, tolerance)).1
+  var draft = Draft.new(run, start, end, tolerance)
+  _ = draft.search((_, times) => follows(curve, run, times, tolerance))
+  draft.times
 }
 
 spec fn is_sound(outcome: Attempt, run: [Point], start: Knot, end: Knot, tolerance: F64) -> Bool {
@@ -75,67 +81,109 @@ spec fn is_sound(outcome: Attempt, run: [Point], start: Knot, end: Knot, toleran
   }
 }
 
-// Tries ever better curves until one passes the samples, and `will_do` accepts it with their times.
-// Returns the outcome, and the times on the last curve tried.
-fn search(
+// The latest curve that has been tried for a run.
+type Draft {
   run: [Point],
   start: Knot,
   end: Knot,
   tolerance: F64,
-  will_do: fn(Cubic, [F64]) -> Bool,
-) -> (Attempt, List<F64>) {
-  require run.size >= 3
+  shortest_handle: F64,
+  curve: Cubic,
 
-  claim is_sound(result.0, run, start, end, tolerance) and result.1.size == run.size
+  // For each sample, this is the `t` of the point on the curve that it's matched with.
+  times: List<F64>,
+
+  // The sample that least squares last left furthest from the curve.
+  worst: Size = 1,
+} where times.size == run.size and 0 < worst < run.size - 1
+  claim runs_between(@curve, @start.point, @end.point)
+
+spec fn Draft.passes(self) -> Bool {
+  is_finite(@curve) and passes_in_order(@curve, @run, @tolerance)
+}
+
+// A curve that's `refused` passes the samples, but isn't what the caller wants.
+type Verdict = accepted | refused | too_far
+
+// Spaces the samples along a first guess, by how far the pen had traveled.
+fn Draft.new(run: [Point], start: Knot, end: Knot, tolerance: F64) -> Draft {
+  require run.size >= 3
 
   traveled = knots.travel(run, tolerance)
   length = traveled[run.size - 1]
-  shortest = max(length * min_handle, tolerance * resting_handle)
-
-  // For each sample, this is the `t` of the point on the curve that it's matched with.
   var times = traveled.map(so_far => if so_far < length { so_far / length } else { 1.0 })
   times[0] = 0.0
 
-  var curve = first_guess(start, end, length / 3.0), worst = 1, last_error = F64.infinity()
-  var was_refused = false
+  shortest_handle = max(length * min_handle, tolerance * resting_handle)
+  curve = first_guess(start, end, length / 3.0)
+  Draft { run, start, end, tolerance, shortest_handle, curve, times }
+}
+
+// Looks for a curve that passes the samples, and that `will_do` accepts with their times.
+fn Draft.search(edit self, will_do: fn(Cubic, [F64]) -> Bool) -> Bool {
+  claim if result { @passes() }
+
+  match @try_least_squares(will_do) {
+    :accepted => true
+    :too_far => false
+
+    // Least squares goes out of its way to meet jitter, where a plain curve may be near enough.
+    :refused => @try_plain_curve(will_do) == :accepted
+  }
+}
+
+// Tries ever closer curves, and returns the best verdict that any of them got.
+fn Draft.try_least_squares(edit self, will_do: fn(Cubic, [F64]) -> Bool) -> Verdict {
+  claim if result == :accepted { @passes() }
+
+  var best = Verdict.too_far, last_error = F64.infinity()
   for round in 0..max_rounds {
-    invariant runs_between(curve, start.point, end.point) and 0 < worst < run.size - 1
+    invariant best != :accepted
 
     weight = if round == 0 { 1.0 } else { sliding_weight }
-    curve = improved(curve, run, times, start.direction, end.direction, weight)
-    curve = with_forward_handles(curve, start.direction, end.direction, shortest)
-    retime(edit times, curve, run)
-
-    if passes_samples(curve, run, times, tolerance) {
-      if will_do(curve, times) { return (:fits(curve), times) }
-      was_refused = true
+    @set_curve(improved(@curve, @run, @times, @start.direction, @end.direction, weight))
+    @retime()
+    match @judge(will_do) {
+      :accepted => return :accepted
+      :refused => best = :refused
+      :too_far => {}
     }
 
-    (furthest, error) = worst_sample(curve, run, times)
-    worst = furthest
+    (worst, error) = worst_sample(@curve, @run, @times)
+    @worst = worst
     if not (error < last_error * min_progress) { break }
     last_error = error
   }
 
-  // Least squares goes out of its way to meet jitter, where a plain curve may be near enough.
-  if was_refused {
-    guess = first_guess(start, end, distance(start.point, end.point) / 3.0)
-    curve = with_forward_handles(guess, start.direction, end.direction, shortest)
-    for _ in 0..plain_steps { retime(edit times, curve, run) }
-    if passes_samples(curve, run, times, tolerance) and will_do(curve, times) {
-      return (:fits(curve), times)
-    }
-  }
+  best
+}
 
-  (:misses(worst), times)
+// Tries the curve that only follows the knots, and takes no notice of the samples between them.
+fn Draft.try_plain_curve(edit self, will_do: fn(Cubic, [F64]) -> Bool) -> Verdict {
+  claim if result == :accepted { @passes() }
+
+  @set_curve(first_guess(@start, @end, distance(@start.point, @end.point) / 3.0))
+  for _ in 0..plain_steps { @retime() }
+  @judge(will_do)
+}
+
+fn Draft.judge(self, will_do: fn(Cubic, [F64]) -> Bool) -> Verdict {
+  claim if result == :accepted { @passes() }
+
+  if not passes_samples(@curve, @run, @times, @tolerance) { return :too_far }
+  if will_do(@curve, @times) { :accepted } else { :refused }
+}
+
+fn Draft.set_curve(edit self, curve: Cubic) {
+  proved require runs_between(curve, @start.point, @end.point)
+
+  @curve = with_forward_handles(curve, @start.direction, @end.direction, @shortest_handle)
 }
 
 // Matches each sample between the run's ends with a nearer point of the curve.
-fn retime(edit times: [F64], curve: Cubic, run: [Point]) {
-  require times.size == run.size
-
-  for i in 1..run.size - 1 { times[i] = newton_step(curve, run[i], times[i]) }
-  put_in_order(edit times)
+fn Draft.retime(edit self) {
+  for i in 1..@run.size - 1 { @times[i] = newton_step(@curve, @run[i], @times[i]) }
+  put_in_order(edit @times)
 }
 
 // Moves the control points to where they best match each sample with the curve's point at its time.
