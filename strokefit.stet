@@ -8,6 +8,7 @@ import ./src/corner_search { Rule }
 import ./src/corners { Finder, Progress }
 import ./src/cuts { Stroke }
 import ./src/geometry
+import ./src/joins
 import ./src/knots { Knot }
 import ./src/pieces
 import ./src/promises {
@@ -187,7 +188,7 @@ pub fn Fitter.add(edit self, point: Point) -> List<Piece> fails Problem {
     @next_review = corner
   } else if @finder.decided() > max(@next_review, start.sample) {
     // Settling any further than this could smooth over a corner that we haven't seen yet.
-    end = knots.loose(@samples, start.sample, @finder.decided(), @tolerance)
+    end = joins.loose(@samples, start.sample, @finder.decided(), @tolerance)
     finished = pieces.between(@samples, start, end, @tolerance, end.sample)
     finished.truncate(max(finished.size - held_back, 0))
 

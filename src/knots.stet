@@ -1,25 +1,10 @@
 // The places where curves begin and end.
 
-import vectors { vec2 }
-import ./geometry { Point, distance, is_within, toward }
-import ./least_squares { NormalEquations }
-import ./promises { are_finite, is_near, stands_for }
-import ./trails { Trail }
-
-// A join's direction is read from this share of its shorter side. A long curve needs a long look,
-// since a small error in its direction carries it far from the samples.
-const window_share = 0.3
-const min_window = 3.0  // This is in tolerances.
-
-// A move of up to this many tolerances may be nothing but jitter.
-pub const max_jitter = 2.0
+import ./geometry { Point, is_within }
+import ./promises { is_near }
 
 // How far a join may move off its sample to shed that sample's noise, in tolerances.
 pub const max_shift = 0.8
-
-// How far a parabola may lead it off the trail, in tolerances. One that spans several long steps
-// can miss by much more than any noise.
-const max_detour = 0.6
 
 // `point` is where the curves meet, and stands for the sample whose index is `sample`. At a smooth
 // join, both curves follow `direction`, which is a unit vector. Elsewhere they're free to turn.
@@ -36,81 +21,6 @@ pub fn corner(samples: [Point], sample: Size) -> Knot {
   require sample < samples.size
 
   Knot { ..pinned(samples, sample), is_corner: true }
-}
-
-// Returns a smooth join at `sample`, for a run from `first` to `last` that's being split there.
-//
-// Runs are split at their worst sample, which tends to be their noisiest. So the join is put on a
-// parabola that's fitted to the trail around it, and not on the sample itself.
-pub fn smooth(
-  samples: [Point],
-  trail: Trail,
-  first: Size,
-  sample: Size,
-  last: Size,
-  tolerance: F64,
-) -> Knot {
-  require first < sample < last < samples.size, trail.covers(first, last)
-  proved require are_finite(samples)
-
-  claim result.sample == sample and not result.is_corner and stands_for(result, samples, tolerance)
-
-  (run, center) = (trail.part(first, last), sample - first)
-  parabola = parabola_at(run, center, tolerance)
-  wanted = run[center] + toward(Point.zero(), parabola.shift, max_detour * tolerance)
-  point = shifted(samples[sample], wanted - samples[sample], tolerance)
-
-  // Near an end of the run, the parabola may have seen nothing but a pause. The trail goes further.
-  heading = if parabola.is_cut_short { trail.heading(sample) } else { none }
-
-  // Where the pen rests or turns straight back, any direction is as good as another.
-  Knot { sample, point, direction: heading else parabola.direction else vec2(1.0, 0.0) }
-}
-
-// `shift` leads from a point of the run to the parabola. It's cut short if either side of the run
-// is shorter than the least window.
-data Parabola { shift: Point, direction: Point?, is_cut_short: Bool }
-
-fn parabola_at(run: [Point], center: Size, tolerance: F64) -> Parabola {
-  require center < run.size
-
-  traveled = travel(run, tolerance)
-  shorter_side = min(traveled[center], traveled[run.size - 1] - traveled[center])
-  window = max(shorter_side * window_share, min_window * tolerance)
-
-  // Going one sample past the window gives sparse samples a neighbor on each side.
-  from = traveled[..center].find_last_where(so_far => so_far < traveled[center] - window) else 0
-  to = traveled.find_where(so_far => so_far > traveled[center] + window) else run.size - 1
-
-  // If one side is only jitter, a parabola would bend to follow it, so we fit a straight line.
-  may_bend = shorter_side > max_jitter * tolerance
-
-  var xs = NormalEquations.new(), ys = NormalEquations.new()
-  for i in from..=to {
-    (u, offset) = ((traveled[i] - traveled[center]) / window, run[i] - run[center])
-    row = [1.0, u, if may_bend { u * u } else { 0.0 }, 0.0]
-    xs.add(row, offset.x, 1.0)
-    ys.add(row, offset.y, 1.0)
-  }
-
-  (x, y) = (xs.solve(1e-9), ys.solve(1e-9))
-  Parabola {
-    shift: vec2(x[0], y[0]),
-    direction: vec2(x[1], y[1]).normalize(),
-    is_cut_short: shorter_side < min_window * tolerance,
-  }
-}
-
-// Returns a knot for the end of a run that's still growing. It sheds its noise as a smooth join
-// does, but leaves the direction free.
-pub fn loose(samples: [Point], first: Size, sample: Size, tolerance: F64) -> Knot {
-  require first < sample < samples.size - 1
-  proved require are_finite(samples)
-
-  claim result.sample == sample and not result.is_corner and stands_for(result, samples, tolerance)
-
-  shift = parabola_at(samples[first..], sample - first, tolerance).shift
-  Knot { sample, point: shifted(samples[sample], shift, tolerance), direction: none }
 }
 
 // Says whether a smooth join for `sample` may be at `point`.
@@ -133,20 +43,4 @@ pub fn shifted(sample: Point, shift: Point, tolerance: F64) -> Point {
 
   // The shift may have overflowed, or been too short to measure.
   if is_within(moved, sample, tolerance) { moved } else { sample }
-}
-
-// Returns how far the pen had traveled at each sample. It's measured in strides that are longer
-// than any jitter, since adding up every little step would count a resting pen as moving.
-pub fn travel(run: [Point], tolerance: F64) -> List<F64> {
-  claim result.size == run.size
-
-  var foothold = run.first() else return []
-  var traveled = 0.0, distances = List<F64>()
-  for sample in run {
-    stride = distance(foothold, sample)
-    distances.push(traveled + stride)
-    if stride > max_jitter * tolerance { (foothold, traveled) = (sample, traveled + stride) }
-  }
-
-  distances
 }

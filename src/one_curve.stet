@@ -109,7 +109,7 @@ type Verdict = accepted | refused | too_far
 fn Draft.new(run: [Point], start: Knot, end: Knot, tolerance: F64) -> Draft {
   require run.size >= 3
 
-  traveled = knots.travel(run, tolerance)
+  traveled = trails.travel(run, tolerance)
   length = traveled[run.size - 1]
   var times = traveled.map(so_far => if so_far < length { so_far / length } else { 1.0 })
   times[0] = 0.0

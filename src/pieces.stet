@@ -3,6 +3,7 @@
 import ./curve_checks { Course }
 import ./geometry { Cubic, Point, distance, may_be_straight }
 import ./handles
+import ./joins
 import ./knots { Knot }
 import ./one_curve
 import ./promises { are_finite, is_faithful, spans, stands_for, starts_at, ends_at }
@@ -129,7 +130,7 @@ fn split(
     :fits(curve) => [Piece { curve, first, last, ends_at_corner: end.is_corner }]
     :misses(worst) => {
       wanted = first + if uneven_left > 0 { worst } else { (last - first) / 2 }
-      join = knots.smooth(samples, trail, first, wanted.clamp(earliest, latest), last, tolerance)
+      join = joins.smooth(samples, trail, first, wanted.clamp(earliest, latest), last, tolerance)
 
       left = max(uneven_left - 1, 0)
 

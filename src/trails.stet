@@ -3,8 +3,17 @@
 // Where the pen pauses, the samples say nothing of which way it's heading, and a curve that chases
 // them grows a hook. So joins are read from the trail, and curves are checked against it.
 
-import ./geometry { Point, is_within, toward }
-import ./knots { Knot, max_jitter, max_shift }
+import ./geometry { Point, distance, is_within, toward }
+import ./knots { Knot, max_shift }
+
+// A move of up to this many tolerances may be nothing but jitter.
+pub const max_jitter = 2.0
+
+// How far to each side the trail's turns are measured, in tolerances.
+pub const span = 2.0
+
+// We look no further than this many samples for that, or a long pause would take quadratic time.
+const max_look = 64
 
 // `points` has one for each sample from `first` on. `lead_in` is where the pen was before them.
 pub type Trail { first: Size, points: List<Point>, lead_in: Point, tolerance: F64 }
@@ -36,10 +45,8 @@ pub fn Trail.new(samples: [Point], start: Knot, end: Knot, tolerance: F64) -> Tr
   }
 
   // A join that settled in a pause may point any way, so we look at where the pen came from.
-  earlier = samples[..if start.direction is none { 0 } else { start.sample }].last_items(max_look)
-  lead_in = earlier.last_where(sample => not is_within(sample, start.point, span * tolerance))
-    else earlier.first()
-    else start.point
+  earlier = samples[..if start.direction is none { 0 } else { start.sample }]
+  lead_in = look_back(earlier, start.point, earlier.first() else start.point, tolerance)
   Trail { first: start.sample, points, lead_in, tolerance }
 }
 
@@ -52,23 +59,23 @@ pub fn Trail.part(self, first: Size, last: Size) -> [Point] {
   @points[first - @first..=last - @first]
 }
 
-// How far to each side the trail's turns are measured, in tolerances.
-pub const span = 2.0
-
-// We look no further than this many samples for that, or a long pause would take quadratic time.
-const max_look = 64
-
 // Returns where the trail was, a span before the sample, or as near to that as we can see.
 pub fn Trail.behind(self, sample: Size) -> Point {
   require @covers(sample, sample)
 
-  (at, reach) = (sample - @first, span * @tolerance)
-  seen = @points[max(at - max_look, 0)..at]
-  furthest = if at > max_look { seen[0] } else { @lead_in }
-  seen.last_where(point => not is_within(point, @points[at], reach)) else furthest
+  at = sample - @first
+  look_back(@points[..at], @points[at], @lead_in, @tolerance)
 }
 
-// Returns where it will be a span after the sample, likewise.
+// Returns the latest of the earlier points that's a span from `here`, or else the furthest back
+// that we can see. That's `lead_in`, if we get to the start of them.
+fn look_back(earlier: [Point], here: Point, lead_in: Point, tolerance: F64) -> Point {
+  seen = earlier.last_items(max_look)
+  furthest = if earlier.size > max_look { seen[0] } else { lead_in }
+  seen.last_where(point => not is_within(point, here, span * tolerance)) else furthest
+}
+
+// Returns where the trail will be, a span after the sample, or as near to that as we can see.
 pub fn Trail.ahead(self, sample: Size) -> Point {
   require @covers(sample, sample)
 
@@ -83,4 +90,20 @@ pub fn Trail.heading(self, sample: Size) -> Point? {
 
   (here, reach) = (@points[sample - @first], span * @tolerance)
   (toward(here, @ahead(sample), reach) - toward(here, @behind(sample), reach)).normalize()
+}
+
+// Returns how far the pen had traveled at each sample. It's measured in strides that are longer
+// than any jitter, since adding up every little step would count a resting pen as moving.
+pub fn travel(run: [Point], tolerance: F64) -> List<F64> {
+  claim result.size == run.size
+
+  var foothold = run.first() else return []
+  var traveled = 0.0, distances = List<F64>()
+  for sample in run {
+    stride = distance(foothold, sample)
+    distances.push(traveled + stride)
+    if stride > max_jitter * tolerance { (foothold, traveled) = (sample, traveled + stride) }
+  }
+
+  distances
 }
