@@ -19,6 +19,20 @@ const drawn_hook = Sharpness { degrees: 80.0, span: trails.span }
 const pause_radius = 3.0
 const max_wander = 0.4
 
+// That's tested at this many evenly spaced points between the curve's ends, which are knots and
+// can't move. A cubic has few swings, and each is wide, so a few points see them. Each point may be
+// compared with the whole pause, so more would cost time.
+const probes = 7
+
+// A hook may be at a join, so this many tolerances of the trail stand in for each neighbor. It's
+// just over a span, or an arm from the join would have nowhere to end.
+const neighbor_length = 1.01 * trails.span
+
+// Measuring a turn passes every point that's within its span, which in a long pause would take
+// quadratic time. So the trail is thinned to points this many tolerances apart. That's small beside
+// a span, and so changes its turns little.
+const trail_spacing = 0.25
+
 // Says whether the curve for the samples from `first` to `last` would give the line a hook.
 pub fn has_hook(curve: Cubic, trail: Trail, first: Size, last: Size, tolerance: F64) -> Bool {
   require trail.covers(first, last)
@@ -27,17 +41,19 @@ pub fn has_hook(curve: Cubic, trail: Trail, first: Size, last: Size, tolerance: 
   is_pause = part.all(point => is_within(point, part[0], pause_radius * tolerance))
   if is_pause and wanders(curve, part, max_wander * tolerance) { return true }
 
-  // A hook may be at a join, so just over a span of the trail stands in for each neighbor.
-  before = toward(curve.start, trail.behind(first), 1.01 * trails.span * tolerance)
-  after = toward(curve.end, trail.ahead(last), 1.01 * trails.span * tolerance)
+  before = toward(curve.start, trail.behind(first), neighbor_length * tolerance)
+  after = toward(curve.end, trail.ahead(last), neighbor_length * tolerance)
   line = [before] + flattened(curve, tolerance) + [after]
-  (turns_by(line, near_hook, tolerance) or turns_by(line, spike, tolerance))
-    and not turns_by(thinned([before] + part + [after], tolerance / 4.0), drawn_hook, tolerance)
+  is_sharp = turns_by(line, near_hook, tolerance) or turns_by(line, spike, tolerance)
+  if not is_sharp { return false }
+
+  drawn = thinned([before] + part + [after], trail_spacing * tolerance)
+  not turns_by(drawn, drawn_hook, tolerance)
 }
 
 fn wanders(curve: Cubic, part: [Point], room: F64) -> Bool {
-  for step in 1..8 {
-    if not is_beside(curve.at(F64(step) / 8.0), part, room) { return true }
+  for probe in 1..=probes {
+    if not is_beside(curve.at(F64(probe) / F64(probes + 1)), part, room) { return true }
   }
 
   false
@@ -67,6 +83,10 @@ fn turns_by(line: [Point], sharpness: Sharpness, tolerance: F64) -> Bool {
 
 // Returns points along the curve. It can only bend tightly where it's slow, and there they're
 // close.
+//
+// With n steps, the lines between them miss the curve by at most 0.75 * length / n². So four steps
+// for each root of its length in tolerances keep them within a twentieth of a tolerance. Eight more
+// show the shape of a tiny curve, and the limit of 256 bounds the time that a huge one takes.
 fn flattened(curve: Cubic, tolerance: F64) -> List<Point> {
   length = distance(curve.start, curve.control1)
     + distance(curve.control1, curve.control2)

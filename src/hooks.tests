@@ -1,4 +1,4 @@
-import ../tests/strokes { cubic, on_axis }
+import ../tests/strokes { at_cells, cubic, on_axis }
 import ./knots
 
 fn is_refused(curve: Cubic, samples: [Point]) -> Bool {
@@ -19,4 +19,16 @@ test "in a pause, a curve keeps to the trail" {
   pause = on_axis([0.0, 0.7, -0.7, 0.0])
   expect not is_refused(cubic(on_axis([0.0, 0.5, 0.5, 0.0])), pause)
   expect is_refused(cubic(on_axis([0.0, 0.6, 0.6, 0.0])), pause)
+}
+
+test "a flattened curve stays within a twentieth of a tolerance of the real one" (
+  cells: [(i8, i8); 4],
+) {
+  curve = cubic(at_cells(cells.map(((x, y)) => (Int(x), Int(y)))))
+  tolerance = each(0.5, 30.0)
+  line = flattened(curve, tolerance)
+  for i in 1..line.size {
+    middle = curve.at((F64(i) - 0.5) / F64(line.size - 1))
+    expect is_within(middle, line[i - 1].mix(line[i], 0.5), tolerance / 20.0)
+  }
 }
