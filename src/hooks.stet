@@ -34,10 +34,10 @@ const neighbor_length = 1.01 * trails.span
 const trail_spacing = 0.25
 
 // Says whether the curve for the samples from `first` to `last` would give the line a hook.
-pub fn has_hook(curve: Cubic, trail: Trail, first: Size, last: Size, tolerance: F64) -> Bool {
+pub fn has_hook(curve: Cubic, trail: Trail, first: Size, last: Size) -> Bool {
   require trail.covers(first, last)
 
-  part = trail.part(first, last)
+  (part, tolerance) = (trail.part(first, last), trail.tolerance)
   is_pause = part.all(point => is_within(point, part[0], pause_radius * tolerance))
   if is_pause and wanders(curve, part, max_wander * tolerance) { return true }
 

@@ -4,7 +4,7 @@ import ./knots
 fn is_refused(curve: Cubic, samples: [Point]) -> Bool {
   last = samples.size - 1
   trail = Trail.new(samples, knots.pinned(samples, 0), knots.pinned(samples, last), 1.0)
-  has_hook(curve, trail, 0, last, 1.0)
+  has_hook(curve, trail, 0, last)
 }
 
 test "a curve may only double back where the pen did" {

@@ -4,8 +4,9 @@ import vectors { vec2 }
 import ./geometry { Point, toward }
 import ./knots { Knot, shifted }
 import ./least_squares { NormalEquations }
+import ./passages { Passage }
 import ./promises { are_finite, stands_for }
-import ./trails { Trail, max_jitter, travel }
+import ./trails { max_jitter, travel }
 
 // A join's direction is read from this share of its shorter side. A long curve needs a long look,
 // since a small error in its direction carries it far from the samples.
@@ -20,26 +21,21 @@ const max_detour = 0.6
 //
 // Runs are split at their worst sample, which tends to be their noisiest. So the join is put on a
 // parabola that's fitted to the trail around it, and not on the sample itself.
-pub fn smooth(
-  samples: [Point],
-  trail: Trail,
-  first: Size,
-  sample: Size,
-  last: Size,
-  tolerance: F64,
-) -> Knot {
-  require first < sample < last < samples.size, trail.covers(first, last)
-  proved require are_finite(samples)
+pub fn smooth(passage: Passage, first: Size, sample: Size, last: Size) -> Knot {
+  require first < sample < last < passage.samples.size, passage.trail.covers(first, last)
+  proved require are_finite(passage.samples)
 
-  claim result.sample == sample and not result.is_corner and stands_for(result, samples, tolerance)
+  claim result.sample == sample and not result.is_corner
+  claim stands_for(result, passage.samples, passage.tolerance())
 
-  (run, center) = (trail.part(first, last), sample - first)
+  (drawn, tolerance) = (passage.samples[sample], passage.tolerance())
+  (run, center) = (passage.trail.part(first, last), sample - first)
   parabola = parabola_at(run, center, tolerance)
   wanted = run[center] + toward(Point.zero(), parabola.shift, max_detour * tolerance)
-  point = shifted(samples[sample], wanted - samples[sample], tolerance)
+  point = shifted(drawn, wanted - drawn, tolerance)
 
   // Near an end of the run, the parabola may have seen nothing but a pause. The trail goes further.
-  heading = if parabola.is_cut_short { trail.heading(sample) } else { none }
+  heading = if parabola.is_cut_short { passage.trail.heading(sample) } else { none }
 
   // Where the pen rests or turns straight back, any direction is as good as another.
   Knot { sample, point, direction: heading else parabola.direction else vec2(1.0, 0.0) }

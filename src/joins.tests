@@ -4,8 +4,8 @@ import ./knots { pinned }
 // Splits the run from `first` to the stroke's end.
 fn smooth_at(samples: [Point], first: Size, sample: Size) -> Knot {
   last = samples.size - 1
-  trail = Trail.new(samples, pinned(samples, 0), pinned(samples, last), 1.0)
-  smooth(samples, trail, first, sample, last, 1.0)
+  passage = Passage.new(samples, pinned(samples, 0), pinned(samples, last), 1.0, last)
+  smooth(passage, first, sample, last)
 }
 
 test "a smooth knot follows the stroke, and not its own noisy sample" {

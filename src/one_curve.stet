@@ -1,14 +1,15 @@
 // Searches for a single curve that fits a run of samples, by least squares and Newton steps.
 
 import vectors { vec2 }
-import ./curve_checks { Course, follows, is_lost_in_rounding, passes_samples, stays_on_path }
+import ./curve_checks { follows, is_lost_in_rounding, passes_samples, stays_on_path }
 import ./geometry { Cubic, Point, distance }
 import ./handles { first_guess, resting_handle, runs_between, with_forward_handles }
 import ./hooks { has_hook }
 import ./knots { Knot }
 import ./least_squares { NormalEquations }
+import ./passages { Passage }
 import ./promises { is_finite, passes_in_order }
-import ./trails { Trail }
+import ./trails
 
 // These only decide how hard we try. A run that we give up on is split.
 const max_rounds = 16
@@ -26,30 +27,32 @@ const damping = 1e-4
 // the curve could set off backward.
 const min_handle = 0.02
 
-// `worst` is the index in the run of the sample that was furthest from the last curve tried.
+// A miss has the index in the run of the sample that was furthest from the curve.
 pub type Attempt = fits(Cubic) | misses(Size)
 
 // Looks for a curve from `start` to `end` that passes within the tolerance of the samples between,
-// in order. `run` includes the knots' own samples.
-pub fn attempt(
-  run: [Point],
-  start: Knot,
-  end: Knot,
-  tolerance: F64,
-  course: Course,
-  trail: Trail,
-) -> Attempt {
-  require run.size >= 3, trail.covers(start.sample, end.sample)
+// in order.
+pub fn attempt(passage: Passage, start: Knot, end: Knot) -> Attempt {
+  require passage.covers(start, end), end.sample - start.sample >= 2
 
-  claim is_sound(result, run, start, end, tolerance)
+  claim is_sound(
+    result,
+    passage.samples[start.sample..=end.sample],
+    start,
+    end,
+    passage.tolerance(),
+  )
 
-  // Such a run is split until each sample is the end of a curve, which is exact.
+  (run, tolerance) = (passage.samples[start.sample..=end.sample], passage.tolerance())
+
+  // It isn't worth trying for so fine a fit. The run is split until each sample is the end of a
+  // curve, which is exact.
   if run.any(sample => is_lost_in_rounding(tolerance, sample)) { return :misses(run.size / 2) }
 
   var draft = Draft.new(run, start, end, tolerance)
   fits = draft.search((curve, times) => {
-    stays_on_path(curve, run, times, tolerance, course)
-      and not has_hook(curve, trail, start.sample, end.sample, tolerance)
+    stays_on_path(curve, run, times, tolerance, passage.course)
+      and not has_hook(curve, passage.trail, start.sample, end.sample)
   })
 
   if fits { :fits(draft.curve) } else { :misses(draft.worst) }

@@ -1,7 +1,8 @@
 import ../tests/strokes { s_curve }
 
 fn attempt_between(run: [Point], start: Knot, end: Knot, tolerance: F64) -> Attempt {
-  attempt(run, start, end, tolerance, :winding, Trail.new(run, start, end, tolerance))
+  trail = trails.Trail.new(run, start, end, tolerance)
+  attempt(Passage { samples: run, course: :winding, trail }, start, end)
 }
 
 fn free_attempt(run: [Point], tolerance: F64) -> Attempt {

@@ -1,13 +1,12 @@
 // Splits a run of samples until each part has a curve that fits it.
 
-import ./curve_checks { Course }
-import ./geometry { Cubic, Point, distance, may_be_straight }
+import ./geometry { Cubic, Point, distance }
 import ./handles
 import ./joins
 import ./knots { Knot }
 import ./one_curve
+import ./passages { Passage }
 import ./promises { are_finite, is_faithful, spans, stands_for, starts_at, ends_at }
-import ./trails { Trail }
 
 // A curve, and the samples that it stands for. Those run from `first` to `last`, inclusive.
 // If it ends at a corner, the curve ends exactly on sample `last`. Otherwise it turns smoothly into
@@ -32,9 +31,8 @@ pub fn knot_after(piece: Piece) -> Knot {
 // quadratic time. So after this many splits within splits, runs are cut in half instead.
 const max_uneven_depth = 24
 
-// Returns the pieces from one knot to another, which turn smoothly into each other. Samples
-// after `horizon` have no say in whether the course is straight, since a corner may yet cut them
-// off.
+// Returns the pieces from one knot to another, which turn smoothly into each other. Passage.new
+// says what `horizon` is.
 pub fn between(
   samples: [Point],
   start: Knot,
@@ -48,25 +46,17 @@ pub fn between(
 
   claim spans(result, samples, start, end, tolerance)
 
-  known = samples[start.sample..=horizon.clamp(start.sample, end.sample)]
-  course: Course = if may_be_straight(known, tolerance) { :straight } else { :winding }
-  trail = Trail.new(samples, start, end, tolerance)
-  parts = split(samples, start, end, tolerance, course, trail, max_uneven_depth)
-  merged(samples, parts, start, end, tolerance, course, trail)
+  passage = Passage.new(samples, start, end, tolerance, horizon)
+  merged(passage, split(passage, start, end, max_uneven_depth), start, end)
 }
 
 // Joins neighbors that one curve can replace. An early split often turns out not to be needed once
 // the later ones are made.
-fn merged(
-  samples: [Point],
-  pieces: [Piece],
-  start: Knot,
-  end: Knot,
-  tolerance: F64,
-  course: Course,
-  trail: Trail,
-) -> List<Piece> {
-  require trail.covers(start.sample, end.sample)
+fn merged(passage: Passage, pieces: [Piece], start: Knot, end: Knot) -> List<Piece> {
+  spec samples = passage.samples
+  spec tolerance = passage.tolerance()
+
+  require passage.covers(start, end)
   proved require spans(pieces, samples, start, end, tolerance)
 
   claim spans(result, samples, start, end, tolerance)
@@ -83,8 +73,7 @@ fn merged(
     }
 
     to = if i == pieces.size - 1 { end } else { knot_after(pieces[i]) }
-    if one_curve.attempt(samples[from.sample..=to.sample], from, to, tolerance, course, trail)
-        is :fits(curve) {
+    if one_curve.attempt(passage, from, to) is :fits(curve) {
       current = Piece { ..pieces[i], curve, first: from.sample }
     } else {
       done.push(current)
@@ -95,25 +84,18 @@ fn merged(
   done + [current]
 }
 
-fn split(
-  samples: [Point],
-  start: Knot,
-  end: Knot,
-  tolerance: F64,
-  course: Course,
-  trail: Trail,
-  uneven_left: Size,
-) -> List<Piece> {
-  require start.sample < end.sample < samples.size, trail.covers(start.sample, end.sample)
-  proved require are_finite(samples)
-  proved require stands_for(start, samples, tolerance) and stands_for(end, samples, tolerance)
+fn split(passage: Passage, start: Knot, end: Knot, uneven_left: Size) -> List<Piece> {
+  require passage.covers(start, end)
+  proved require are_finite(passage.samples)
+  proved require stands_for(start, passage.samples, passage.tolerance())
+  proved require stands_for(end, passage.samples, passage.tolerance())
 
-  claim spans(result, samples, start, end, tolerance)
+  claim spans(result, passage.samples, start, end, passage.tolerance())
   claim terminates
 
   decreases end.sample - start.sample
 
-  (first, last) = (start.sample, end.sample)
+  (samples, first, last) = (passage.samples, start.sample, end.sample)
 
   // A split at a repeat of either end would leave a curve with no length, and so with no direction
   // to pass on. These are the first and last samples that we may split at.
@@ -122,21 +104,20 @@ fn split(
   latest = first + 1 + (inner.find_last_where(point => point != samples[last]) else -1)
   if earliest > latest {
     gap = distance(samples[first], samples[last])
-    curve = handles.bridge(start, end, gap, tolerance, course)
+    curve = handles.bridge(start, end, gap, passage.tolerance(), passage.course)
     return [Piece { curve, first, last, ends_at_corner: end.is_corner }]
   }
 
-  match one_curve.attempt(samples[first..=last], start, end, tolerance, course, trail) {
+  match one_curve.attempt(passage, start, end) {
     :fits(curve) => [Piece { curve, first, last, ends_at_corner: end.is_corner }]
     :misses(worst) => {
       wanted = first + if uneven_left > 0 { worst } else { (last - first) / 2 }
-      join = joins.smooth(samples, trail, first, wanted.clamp(earliest, latest), last, tolerance)
+      join = joins.smooth(passage, first, wanted.clamp(earliest, latest), last)
 
       left = max(uneven_left - 1, 0)
 
       // allow(deep-input): Past max_uneven_depth each level halves the run, so there are under 80.
-      split(samples, start, join, tolerance, course, trail, left)
-        + split(samples, join, end, tolerance, course, trail, left)
+      split(passage, start, join, left) + split(passage, join, end, left)
     }
   }
 }

@@ -16,7 +16,7 @@ pub const span = 2.0
 const max_look = 64
 
 // `points` has one for each sample from `first` on. `lead_in` is where the pen was before them.
-pub type Trail { first: Size, points: List<Point>, lead_in: Point, tolerance: F64 }
+pub type Trail { first: Size, points: List<Point>, lead_in: Point, pub readonly tolerance: F64 }
 
 pub fn Trail.covers(self, first: Size, last: Size) -> Bool {
   @first <= first <= last < @first + @points.size
@@ -27,7 +27,7 @@ pub fn Trail.covers(self, first: Size, last: Size) -> Bool {
 pub fn Trail.new(samples: [Point], start: Knot, end: Knot, tolerance: F64) -> Trail {
   require start.sample < end.sample < samples.size
 
-  claim result.covers(start.sample, end.sample)
+  claim result.covers(start.sample, end.sample) and identical(result.tolerance, tolerance)
 
   run = samples[start.sample..=end.sample]
   (string, jitter) = (max_shift * tolerance, max_jitter * tolerance)
