@@ -20,6 +20,7 @@ import ./src/promises {
   is_width, refinements_join, refining_keeps_corners, widths_are_still_kept, keeps_corners,
   marks_only, none_ends_after_the_last, refines, replaces, resumes, shapes, stands_for,
 }
+import ./src/schedules { Schedule }
 import ./src/widths
 
 pub type Point = geometry.Point

@@ -2,20 +2,12 @@
 
 part of strokefit
 
-// How things stood when the stroke had `size` samples. That's all that it takes to go back there,
-// as long as no piece has settled since.
-data Bookmark { size: Size, progress: Progress, next_review: Size }
+// How far the finder had got when the stroke had `size` samples. That's all that it takes to go
+// back there, as long as no piece has settled since.
+data Bookmark { size: Size, progress: Progress }
 
-fn Bookmark.new(size: Size, finder: Finder, next_review: Size) -> Bookmark {
-  Bookmark { size, progress: finder.progress(), next_review }
-}
-
-fn Bookmark.differs_from(self, other: Bookmark) -> Bool {
-  @next_review != other.next_review or not @progress.is_same_as(other.progress)
-}
-
-spec fn Bookmark.shows(self, finder: Finder, next_review: Size) -> Bool {
-  identical(@progress, finder.progress()) and @next_review == next_review
+fn Bookmark.new(size: Size, finder: Finder) -> Bookmark {
+  Bookmark { size, progress: finder.progress() }
 }
 
 // Fits one stroke while it's being drawn.
@@ -29,9 +21,7 @@ pub type Fitter {
   pub readonly settled: List<Piece>,
 
   finder: Finder,
-
-  // We next look for finished pieces when the corners have been decided up to this sample.
-  next_review: Size = 0,
+  schedule: Schedule,
 
   // The first is from when a piece last settled, or else from the start. Each later sample has one
   // if it changed anything, so a resting pen needs few.
@@ -43,9 +33,11 @@ pub type Fitter {
   // Nothing is settled where a corner could still turn up.
   claim extent(@settled) <= @finder.decided() and @finder.is_within_first(@samples.size)
   claim @finder.decided() == 0 or @finder.decided() < @samples.size - 1
+  claim @schedule.is_within_first(@samples.size)
 
   // The last bookmark is how things stand now, and going back to any of them keeps the rules above.
-  claim @bookmarks.size > 0 and @bookmarks[@bookmarks.size - 1].shows(@finder, @next_review)
+  claim @bookmarks.size > 0
+    and identical(@bookmarks[@bookmarks.size - 1].progress, @finder.progress())
   claim @bookmarks.map(bookmark => bookmark.size).is_sorted()
   claim every bookmark in @bookmarks {
     bookmark.size <= @samples.size
@@ -78,6 +70,7 @@ pub spec fn Fitter.grew_from(self, earlier: Fitter) -> Bool {
     and identical(@finder.found, earlier.finder.found)
     and identical(@settled, earlier.settled)
     and begins_with(@samples, earlier.samples)
+    and @schedule.grew_from(earlier.schedule, earlier.samples.size)
     and begins_with(@bookmarks, earlier.bookmarks)
     and every i in earlier.bookmarks.size..@bookmarks.size {
       @bookmarks[i].size > earlier.samples.size
@@ -104,7 +97,14 @@ pub fn Fitter.new(tolerance: F64, options: Options = Options {}) -> Fitter fails
   rule = Rule { reach: options.corner_reach * tolerance, angle: options.corner_angle?.to_radians() }
 
   finder = Finder.new(rule)
-  Fitter { tolerance, samples: [], settled: [], finder, bookmarks: [Bookmark.new(0, finder, 0)] }
+  Fitter {
+    tolerance,
+    samples: [],
+    settled: [],
+    finder,
+    schedule: Schedule.new(),
+    bookmarks: [Bookmark.new(0, finder)],
+  }
 }
 
 // Adds the stroke's next point, and returns the pieces that it settles. Usually there are none.
@@ -126,28 +126,41 @@ pub fn Fitter.add(edit self, point: Point) -> List<Piece> fails Problem {
 
   @samples.push(point)
   start = anchor(@samples, @settled)
-  var finished = List<Piece>()
-  if @finder.advance(@samples) is some(corner) {
-    finished = pieces.between(@samples, start, knots.corner(@samples, corner), @tolerance, corner)
-    @next_review = corner
-  } else if @finder.decided() > max(@next_review, start.sample) {
-    // Settling any further than this could smooth over a corner that we haven't seen yet.
-    end = joins.loose(@samples, start.sample, @finder.decided(), @tolerance)
-    finished = pieces.between(@samples, start, end, @tolerance, end.sample)
-    finished.truncate(max(finished.size - held_back, 0))
+  found = @finder.advance(@samples)
+  decided = @finder.decided()
 
-    // A review refits all that's unsettled, so waiting for that to grow by a quarter keeps the
-    // total work in proportion to the stroke.
-    @next_review = end.sample + (end.sample - (finished.last()?.last else start.sample)) / 4
+  var finished = List<Piece>()
+  if found is some(corner) {
+    finished = pieces.between(@samples, start, knots.corner(@samples, corner), @tolerance, corner)
+    @schedule.restart()
+  } else if decided > start.sample and @schedule.is_due(decided) {
+    // Settling any further than this could smooth over a corner that we haven't seen yet.
+    end = joins.loose(@samples, start.sample, decided, @tolerance)
+    finished = pieces.between(@samples, start, end, @tolerance, decided)
+    finished.truncate(max(finished.size - held_back, 0))
+    if not finished.is_empty() { @schedule.restart() }
+    @schedule.put_off(@samples.size, finished.last()?.last else start.sample, decided)
   }
 
-  @settled.extend(finished)
-  if not finished.is_empty() { @bookmarks.clear() }
-
-  bookmark = Bookmark.new(@samples.size, @finder, @next_review)
-  if @bookmarks.last()?.differs_from(bookmark) else true { @bookmarks.push(bookmark) }
-
+  record(edit @settled, edit @bookmarks, finished, Bookmark.new(@samples.size, @finder))
   finished
+}
+
+// Settles the finished pieces, if there are any, and bookmarks how things stand `now`. A settled
+// piece never changes, so there's no going back to before one.
+fn record(
+  edit settled: List<Piece>,
+  edit bookmarks: List<Bookmark>,
+  finished: [Piece],
+  now: Bookmark,
+) {
+  if not finished.is_empty() {
+    settled.extend(finished)
+    bookmarks.clear()
+  }
+
+  is_marked = bookmarks.last() is some(latest) and latest.progress.is_same_as(now.progress)
+  if not is_marked { bookmarks.push(now) }
 }
 
 // Takes back up to `count` of the latest samples, as if they had never been added, and returns how
@@ -165,10 +178,8 @@ pub fn Fitter.take_back(edit self, count: Int) -> Size {
   taken = min(count, @samples.size - @bookmarks[0].size)
   @samples.truncate(@samples.size - taken)
   @bookmarks.truncate(@bookmarks.partition_point(bookmark => bookmark.size <= @samples.size))
-
-  latest = @bookmarks[@bookmarks.size - 1]
-  @finder.go_back(latest.progress)
-  @next_review = latest.next_review
+  @finder.go_back(@bookmarks[@bookmarks.size - 1].progress)
+  @schedule.go_back(@samples.size)
   taken
 }
 
@@ -234,10 +245,7 @@ fn Fitter.settle(edit self, finished: [Piece]) {
 
   claim if finished.is_empty() { identical(self, old self) } else { @undoable() == 0 }
 
-  @settled.extend(finished)
-  if not finished.is_empty() {
-    @bookmarks = [Bookmark.new(@samples.size, @finder, @next_review)]
-  }
+  record(edit @settled, edit @bookmarks, finished, Bookmark.new(@samples.size, @finder))
 }
 
 // Returns the knot where the settled pieces end.

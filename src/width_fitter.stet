@@ -2,10 +2,6 @@
 
 part of strokefit
 
-// We looked for finished cuts when the stroke had `size` samples, and will look again when the
-// corners have been decided past sample `next`.
-data Review { size: Size, next: Size }
-
 // Fits one stroke, and the pen's width along it, while it's being drawn.
 pub type WidthFitter {
   pub readonly width_tolerance: F64,
@@ -19,12 +15,10 @@ pub type WidthFitter {
   // Fits the curves and finds the corners, from the points alone.
   line: Fitter,
 
-  // Those since `line` last settled a curve. Taking samples back can make an earlier one the
-  // latest.
-  reviews: List<Review> = [],
+  // When to look for finished cuts. `line` has its own, for its curves.
+  schedule: Schedule,
 }
-  claim @reviews.map(review => review.size).is_sorted()
-  claim every review in @reviews { review.size <= @widths.size }
+  claim @schedule.is_within_first(@widths.size)
   claim @widths.size == @line.samples.size and are_widths(@widths)
   claim refines(shapes(@settled), @line.settled, @line.samples, @line.tolerance)
   claim all_keep_widths(@settled, stroke(@line, @widths, @width_tolerance))
@@ -54,8 +48,7 @@ pub spec fn WidthFitter.grew_from(self, earlier: WidthFitter) -> Bool {
     and identical(@width_tolerance, earlier.width_tolerance)
     and identical(@settled, earlier.settled)
     and begins_with(@widths, earlier.widths)
-    and begins_with(@reviews, earlier.reviews)
-    and every i in earlier.reviews.size..@reviews.size { @reviews[i].size > earlier.widths.size }
+    and @schedule.grew_from(earlier.schedule, earlier.widths.size)
 }
 
 // `width_tolerance` is how far the line's width may be from a sample's. It defaults to `tolerance`.
@@ -76,7 +69,7 @@ pub fn WidthFitter.new(
   chosen = width_tolerance else tolerance
   if not (chosen.is_finite() and chosen > 0.0) { fail WidthProblem.bad_width_tolerance }
 
-  WidthFitter { width_tolerance: chosen, widths: [], settled: [], line }
+  WidthFitter { width_tolerance: chosen, widths: [], settled: [], line, schedule: Schedule.new() }
 }
 
 pub fn WidthFitter.tolerance(self) -> F64 { @line.tolerance }
@@ -114,10 +107,9 @@ pub fn WidthFitter.add(edit self, point: Point, width: F64) -> List<WidthPiece>
   finished = cuts.cut_all(stroke(@line, @widths, @width_tolerance), guides, is_free_after(@settled))
   proof refinements_join(@settled, before, finished, guides, @line.samples, @line.tolerance)
   @settled.extend(finished)
-  if not finished.is_empty() { @reviews.clear() }
+  if not finished.is_empty() { @schedule.restart() }
 
-  next_review = @reviews.last()?.next else 0
-  if @line.finder.decided() > next_review { finished + @review() } else { finished }
+  if @schedule.is_due(@line.finder.decided()) { finished + @review() } else { finished }
 }
 
 // Takes back up to `count` of the latest samples, each with its width, as Fitter.take_back does.
@@ -136,7 +128,7 @@ pub fn WidthFitter.take_back(edit self, count: Int) -> Size {
   taken = @line.take_back(count)
   @widths.truncate(@widths.size - taken)
   proof widths_are_still_kept(@settled, earlier, stroke(@line, @widths, @width_tolerance))
-  @reviews.truncate(@reviews.partition_point(review => review.size <= @widths.size))
+  @schedule.go_back(@widths.size)
   taken
 }
 
@@ -170,10 +162,7 @@ fn WidthFitter.review(edit self) -> List<WidthPiece> {
 
   @line.settle(curves)
   @settled.extend(finished)
-
-  // As in Fitter.add, waiting keeps the total work in proportion to the stroke.
-  next = decided + (decided - (@settled.last()?.last else 0)) / 4
-  @reviews.push(Review { size: @widths.size, next })
+  @schedule.put_off(@widths.size, @settled.last()?.last else 0, decided)
   finished
 }
 
