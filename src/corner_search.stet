@@ -122,6 +122,7 @@ fn Search.climb(self, guess: Size) -> Bend? {
   for _ in 0..max_moves {
     sample = try tip(@samples, bend.back, bend.ahead)
     if sample >= @marks.waiting { return none }
+    if sample == bend.sample { return bend }
 
     moved = try arms_at(@samples, sample, @earliest(), @newest(), @reach).bend(@samples)
     if moved.turn <= bend.turn { return moved }

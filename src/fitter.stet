@@ -148,7 +148,7 @@ pub fn Fitter.add(edit self, point: Point) -> List<Piece> fails Problem {
 
 // Settles the finished pieces, if there are any, and bookmarks how things stand `now`. A settled
 // piece never changes, so there's no going back to before one.
-fn record(
+inline fn record(
   edit settled: List<Piece>,
   edit bookmarks: List<Bookmark>,
   finished: [Piece],

@@ -40,9 +40,10 @@ inline fn arm_end(
   steps: Int,
   path: fn(Size) -> Size,
 ) -> Size? {
+  from = samples[center]
   for step in 0..steps {
     end = path(step)
-    if distance(samples[end], samples[center]) >= reach { return end }
+    if distance(samples[end], from) >= reach { return end }
   }
 
   none
