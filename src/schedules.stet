@@ -4,7 +4,7 @@ import ./promises { begins_with }
 
 // There was a review when the stroke had `size` samples. The next is due when the corners have been
 // decided past sample `next`.
-data Review { size: Size, next: Size }
+data Review { size: Size, next: Int } where next >= 0
 
 // The latest review decides. The others are kept since taking samples back can undo it.
 pub type Schedule { reviews: List<Review> }

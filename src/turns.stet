@@ -11,7 +11,15 @@ pub data Arms { back: Size?, center: Size, ahead: Size? }
 // A sample that has both arms, and how far they turn.
 pub data Bend { back: Size, sample: Size, ahead: Size, turn: F64 }
 
+pub spec fn Arms.are_in(self, samples: [Point]) -> Bool {
+  @center < samples.size
+    and (if @back is some(back) { back < samples.size })
+    and if @ahead is some(ahead) { ahead < samples.size }
+}
+
 pub inline fn Arms.bend(self, samples: [Point]) -> Bend? {
+  proved require @are_in(samples)
+
   (back, ahead) = (try @back, try @ahead)
   Bend { back, sample: @center, ahead, turn: turn(samples[back], samples[@center], samples[ahead]) }
 }
@@ -110,6 +118,7 @@ fn arms_of(
       and if pair.back is some(back) { behind.has(back) }
   }
 
+  claim every pair in result { pair.are_in(samples) }
   claim terminates
 
   decreases centers.size
