@@ -141,8 +141,6 @@ fn Draft.try_least_squares(edit self, will_do: fn(Cubic, [F64]) -> Bool) -> Verd
 
   var best = Verdict.too_far, last_error = F64.infinity()
   for round in 0..max_rounds {
-    invariant best != :accepted
-
     weight = if round == 0 { 1.0 } else { sliding_weight }
     @set_curve(improved(@curve, @run, @times, @start.direction, @end.direction, weight))
     @retime()

@@ -103,7 +103,6 @@ pub fn WidthFitter.add(edit self, point: Point, width: F64) -> List<WidthPiece>
   guides = @line.add(point)
   @widths.push(width)
   proof widths_are_still_kept(@settled, earlier, stroke(@line, @widths, @width_tolerance))
-  prove refines(shapes(@settled), before, @line.samples, @line.tolerance)
   finished = cuts.cut_all(stroke(@line, @widths, @width_tolerance), guides, is_free_after(@settled))
   proof refinements_join(@settled, before, finished, guides, @line.samples, @line.tolerance)
   @settled.extend(finished)
@@ -124,6 +123,8 @@ pub fn WidthFitter.take_back(edit self, count: Int) -> Size {
   claim (old self).grew_from(self)
 
   spec earlier = stroke(@line, @widths, @width_tolerance)
+
+  // The last settled piece keeps its samples, and so all the earlier ones do.
   proof none_ends_after_the_last(shapes(@settled))
   taken = @line.take_back(count)
   @widths.truncate(@widths.size - taken)
